@@ -1,0 +1,13 @@
+// What can be known about one channel of an image, and what an operation can ask of it or do to it.
+
+// An encoding is unknown if the table doesn't list its name, or if nobody named it.
+pub type Encoding = known(Text) | unknown(Text)
+
+pub const unnamed: Encoding = :unknown("unknown")
+
+// Whether color has been multiplied by transparency. It makes no difference to opaque color.
+pub type Alpha = straight | premultiplied | opaque
+
+// What an operation does to a channel. A field that's none leaves that part as it was. There's no
+// way to say that highlights are restored.
+pub data Change { encoding: Encoding? = none, alpha: Alpha? = none, clips: Bool = false }

@@ -1,0 +1,90 @@
+// Works out the state of every channel in a flow, and where that state began.
+import ./color { Alpha, Encoding }
+import ./flow { Flow, Step, StepId }
+
+pub data Traced<T> { value: T, began: StepId }
+
+pub data State { encoding: Traced<Encoding>, alpha: Traced<Alpha>, is_clipped: Bool }
+
+// Returns the state of each step's result.
+pub fn trace_states(flow: Flow) -> List<State> {
+  claim result.size == flow.steps.size
+
+  // A channel is clipped just when its step clips or one of its layers was clipped already,
+  // whatever else the step does.
+  claim every id, step in flow.steps { keeps_clipping(step, result[id], result) }
+
+  // The step that's named as a state's beginning did set that state.
+  claim every id, state in result { has_true_origins(state, flow.steps[..id + 1]) }
+
+  var states = List<State>()
+  for id, step in flow.steps {
+    invariant states.size == id
+    invariant every done in 0..id { keeps_clipping(flow.steps[done], states[done], states) }
+    invariant every done, state in states { has_true_origins(state, flow.steps[..done + 1]) }
+
+    states.push(State {
+      encoding: encoding_after(step, states),
+      alpha: alpha_after(step, states),
+      is_clipped: step.change.clips or step.layers.any(layer => states[layer.from].is_clipped),
+    })
+  }
+
+  states
+}
+
+// `earlier` has the states of all the steps before this one, so its size is this step's id.
+fn encoding_after(step: Step, earlier: [State]) -> Traced<Encoding> {
+  first = step.layers.first()
+    else return Traced { value: step.change.encoding else color.unnamed, began: earlier.size }
+
+  changed(earlier[first.from].encoding, step.change.encoding, earlier.size)
+}
+
+fn alpha_after(step: Step, earlier: [State]) -> Traced<Alpha> {
+  first = step.layers.first()
+    else return Traced { value: step.change.alpha else :straight, began: earlier.size }
+
+  // One opaque layer makes a stack opaque, and one that isn't opaque lets light through a mix.
+  deciding = step.layers.first_where(layer => {
+    (earlier[layer.from].alpha.value == :opaque) == step.is_stack
+  })
+
+  changed(earlier[(deciding else first).from].alpha, step.change.alpha, earlier.size)
+}
+
+// Producing the state that a channel already has doesn't move that state's beginning.
+fn changed<T: Equal + Copy>(before: Traced<T>, produced: T?, id: StepId) -> Traced<T> {
+  if produced is some(value) and value != before.value {
+    Traced { value, began: id }
+  } else {
+    before
+  }
+}
+
+spec fn keeps_clipping(step: Step, state: State, states: [State]) -> Bool {
+  state.is_clipped
+    == (step.change.clips
+      or any layer in step.layers { layer.from < states.size and states[layer.from].is_clipped })
+}
+
+spec fn has_true_origins(state: State, steps: [Step]) -> Bool {
+  state.encoding.began < steps.size
+    and sets_encoding(steps[state.encoding.began], state.encoding.value)
+    and state.alpha.began < steps.size
+    and sets_alpha(steps[state.alpha.began], state.alpha.value)
+}
+
+pub spec fn sets_encoding(step: Step, encoding: Encoding) -> Bool {
+  match step.change.encoding {
+    some(produced) => encoding == produced
+    none => step.layers.is_empty() and encoding is :unknown(_)
+  }
+}
+
+spec fn sets_alpha(step: Step, alpha: Alpha) -> Bool {
+  match step.change.alpha {
+    some(produced) => alpha == produced
+    none => step.layers.is_empty() and alpha == :straight
+  }
+}
