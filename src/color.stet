@@ -11,3 +11,10 @@ pub type Alpha = straight | premultiplied | opaque
 // What an operation does to a channel. A field that's none leaves that part as it was. There's no
 // way to say that highlights are restored.
 pub data Change { encoding: Encoding? = none, alpha: Alpha? = none, clips: Bool = false }
+
+// What an operation needs of a channel. A field that's none accepts anything.
+pub data Expectation {
+  encoding: Encoding? = none,
+  alpha: Alpha? = none,
+  needs_highlights: Bool = false,
+}
