@@ -4,6 +4,9 @@ import ./color { Change, Expectation }
 // A position in a Flow's steps.
 pub type StepId = Size
 
+// A position in a shot's nodes.
+pub type NodeId = Size
+
 // One channel that a step reads.
 pub data Tap { from: StepId, expects: Expectation = Expectation {} }
 
@@ -23,7 +26,10 @@ pub fn Step.reads_only_before(self, id: StepId) -> Bool {
   @layers.all(tap => tap.from < id) and @guides.all(tap => tap.from < id)
 }
 
-pub type Flow { pub readonly steps: List<Step> = [] }
+// An output that is delivered, and the steps whose results are its channels.
+pub data Delivery { node: NodeId, steps: List<StepId> }
+
+pub type Flow { pub readonly steps: List<Step> = [], pub readonly deliveries: List<Delivery> = [] }
   claim every id, step in @steps { step.reads_only_before(id) }
 
 pub fn Flow.new() -> Flow { Flow {} }
@@ -34,3 +40,45 @@ pub fn Flow.add(edit self, take step: Step) -> StepId {
   @steps.push(step)
   @steps.size - 1
 }
+
+pub fn Flow.deliver(edit self, take delivery: Delivery) { @deliveries.push(delivery) }
+
+// Returns a flag for each step, which is set if its result goes into the delivery.
+pub fn Flow.steps_feeding(self, delivery: Delivery) -> List<Bool> {
+  claim result.size == @steps.size
+
+  // A step feeds the delivery just when it's delivered, or is read by a later step that feeds it.
+  claim every id in 0..@steps.size {
+    result[id]
+      == (delivery.steps.has(id)
+        or any later in id + 1..@steps.size { result[later] and reads(@steps[later], id) })
+  }
+
+  var feeds = List.filled_by(@steps.size, id => delivery.steps.has(id))
+  for at, step in reverse @steps {
+    invariant feeds.size == @steps.size
+    invariant every id in 0..@steps.size {
+      feeds[id]
+        == (delivery.steps.has(id)
+          or any later in at..@steps.size { feeds[later] and reads(@steps[later], id) })
+    }
+
+    if feeds[at] {
+      mark(edit feeds, step.layers)
+      mark(edit feeds, step.guides)
+    }
+  }
+
+  feeds
+}
+
+fn mark(edit flags: [Bool], taps: [Tap]) {
+  claim flags.size == old flags.size
+  claim every id in 0..flags.size {
+    flags[id] == ((old flags)[id] or taps.any(tap => tap.from == id))
+  }
+
+  for tap in taps { flags[tap.from] = true }
+}
+
+spec fn reads(step: Step, id: Int) -> Bool { step.any_tap(tap => tap.from == id) }
