@@ -1,5 +1,7 @@
 // What can be known about one channel of an image, and what an operation can ask of it or do to it.
 
+pub type Channel = r | g | b | a
+
 // An encoding is unknown if the table doesn't list its name, or if nobody named it.
 pub type Encoding = known(Text) | unknown(Text)
 

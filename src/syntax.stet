@@ -1,0 +1,57 @@
+// What graphs and tables have in common: lines of words, with comments after a #.
+import unicode
+
+// What's wrong with a line. Whoever knows the line's number turns this into an InputError.
+pub data Invalid { message: Text }
+
+// `line` is none if the mistake is in the file as a whole.
+pub data InputError { line: Int?, message: Text }
+
+pub fn refuse(take message: Text) -> never { fail Invalid { message } }
+
+pub fn at_line<T>(line: Int, work: fn() -> T fails Invalid) -> T {
+  work() catch e { fail InputError { line, message: e.message } }
+}
+
+// Passes on the number and the words of each line that has any words.
+pub fn each_line(text: Str, handle: fn(Int, [Str]) fails Invalid) {
+  for index, line in text.lines() {
+    at_line(index + 1, () => {
+      (content, _) = line.cut('#')
+
+      // Names are printed in reports, so they mustn't be able to control a terminal.
+      if content.chars.any(c => c != '\t' and c.is_unsafe_to_print()) {
+        refuse("the line has a control character")
+      }
+
+      words = unicode.words(content).list()
+      if not words.is_empty() { handle(index + 1, words) }
+    })
+  }
+}
+
+// Splits a word such as `from=srgb`. The value is none if there's no equals sign.
+pub fn split_pair(word: Str) -> (Str, Str?) {
+  (name, value) = word.cut('=')
+  if name.is_empty() or value is some(text) and (text.is_empty() or text.has('=')) {
+    refuse("expected NAME=VALUE, but found `{word}`")
+  }
+
+  (name, value)
+}
+
+test "comments and blank lines are skipped, but still counted" {
+  var seen = List<Text>()
+  each_line(
+    "\u{feff}# note\r\n\r\n a\tb\u{a0}c # d\r\ne",
+    (line, words) => seen.push("{line}:{words.join(",")}"),
+  )
+  expect seen == ["3:a,b,c", "4:e"]
+}
+
+test "a control character is refused" {
+  expect each_line("a\nb\u{1b}[2J", (_, _) => {}) fails InputError { line: some(2), .. }
+}
+
+expect split_pair("from=srgb") == ("from", some("srgb"))
+expect split_pair(each("=srgb", "from=", "from=a=b")) fails Invalid { .. }
