@@ -1,5 +1,5 @@
 // A shot, channel by channel. Each step makes one channel of one node's image from earlier steps.
-import ./color { Change, Expectation }
+import ./color { Change, Channel, Expectation }
 
 // A position in a Flow's steps.
 pub type StepId = Size
@@ -7,10 +7,12 @@ pub type StepId = Size
 // A position in a shot's nodes.
 pub type NodeId = Size
 
-// One channel that a step reads.
-pub data Tap { from: StepId, expects: Expectation = Expectation {} }
+// One channel that a step reads, and the node's input that it arrives by.
+pub data Tap { from: StepId, input: Text = "in", expects: Expectation = Expectation {} }
 
 pub data Step {
+  node: NodeId = 0,
+  channel: Channel = :r,
   // The channels whose values end up in the result. With none, the step makes a new channel.
   layers: List<Tap> = [],
   // The channels that only steer the step, such as a mask. Their state doesn't pass to the result.

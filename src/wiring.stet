@@ -1,0 +1,171 @@
+// Turns a shot's nodes into steps, by applying the table's rules with each node's settings.
+import ./color { Change, Channel, Expectation }
+import ./flow { Delivery, Flow, NodeId, Step, StepId, Tap }
+import ./operations { Operation, Source, Table, Value }
+import ./shot { Node, Shot }
+import ./syntax
+import ./vocabulary
+
+// The step that makes each channel, in the order of Channel's cases.
+type Image = [StepId; 4]
+
+// A node, and all that's needed to apply its operation's rules.
+type Wiring {
+  id: NodeId,
+  node: read Node,
+  operation: read Operation,
+  encodings: read Set<Text>,
+  inputs: Map<Text, Image>,
+}
+
+pub fn wire(graph: Shot, operations_table: Table) -> Flow {
+  var flow = Flow.new(), images = Map<NodeId, Image>()
+  for id in graph.order {
+    node = graph.nodes[id]
+    wiring = Wiring {
+      id,
+      node,
+      operation: operations_table.operations[node.operation],
+      encodings: operations_table.encodings,
+      inputs: Map.of_pairs(node.inputs.map((name, input) => (name, images[input]))),
+    }
+
+    images[id] = syntax.at_line(node.line, () => wiring.add_to(edit flow))
+  }
+
+  flow
+}
+
+// Returns the image that the node passes on.
+fn Wiring.add_to(self, edit flow: Flow) -> Image {
+  // A disabled node passes on its main input, and adds nothing that could change, fault or deliver.
+  claim if @node.is_disabled and @operation.inputs.first() is some(main) {
+    succeeds and @inputs.get(main.name) == result and identical(flow, old flow)
+  }
+
+  if @node.is_disabled {
+    return @main_image()
+      else add_steps(edit flow, Channel.all.map(channel => @missing_step(channel)))
+  }
+
+  image = add_steps(edit flow, @steps())
+  if not @operation.delivers() { return image }
+
+  // A delivery writes a copy, so its own expectations don't bear on the nodes that follow it.
+  steps = @delivered_channels().map(channel => image[Int(channel)])
+  flow.deliver(Delivery { node: @id, steps })
+  @main_image() else panic("the table refuses an operation that delivers and has no input")
+}
+
+fn add_steps(edit flow: Flow, take steps: List<Step>) -> Image {
+  var image: Image = [0; 4]
+  for step in take steps {
+    position = Int(step.channel)
+
+    // allow(slow-guard): it only looks at this step's few taps.
+    image[position] = flow.add(step)
+  }
+
+  image
+}
+
+fn Wiring.main_image(self) -> Image? { @inputs[(try @operation.inputs.first()).name] }
+
+// A disabled source has nothing to pass through. Its encoding is unknown, which gets it reported,
+// and it counts as opaque so that it isn't reported again for its alpha.
+fn Wiring.missing_step(self, channel: Channel) -> Step {
+  Step { node: @id, channel, change: Change { alpha: :opaque } }
+}
+
+// Returns a step for each channel. One that no rule mentions comes from the main input.
+fn Wiring.steps(self) -> List<Step> {
+  expectations = @expectations()
+  var steps = Channel.all.map(channel => Step { node: @id, channel })
+  if @operation.inputs.first() is some(main) {
+    source = Source { input: main.name, channels: none }
+    for edit step in steps { step.layers = @taps(source, step.channel, expectations) }
+  }
+
+  for rule in @operation.rules {
+    for channel in @channels(rule.channels) {
+      edit step = steps[Int(channel)]
+      match rule.action {
+        :produces(conditions) => for condition in conditions {
+          vocabulary.set_produced(
+            edit step.change,
+            condition.property,
+            @word(condition.value),
+            @encodings,
+          )
+        }
+        :combines(sources, is_stack) => {
+          layers = sources.flat_map(source => @taps(source, channel, expectations))
+          if layers.is_empty() { continue }  // They're all optional, and none is connected.
+          step.layers = layers
+          step.is_stack = is_stack
+        }
+        :creates => step.layers = []
+        :uses(source) => step.guides.append(@taps(source, channel, expectations))
+        :expects(_, _) | :delivers => {}
+      }
+    }
+  }
+
+  // Alpha is the same as white that has been multiplied by it, should it be copied into color.
+  steps[Int(Channel.a)].change.alpha = :premultiplied
+  steps
+}
+
+// What's expected of each channel of each input.
+type Expectations = Map<(Text, Channel), Expectation>
+
+fn Wiring.expectations(self) -> Expectations {
+  var expectations: Expectations = Map()
+  for rule in @operation.rules {
+    :expects(input, conditions) = rule.action else continue
+    for channel in @channels(rule.channels) {
+      edit expects = expectations.get_or_insert((input, channel), Expectation {})
+      for condition in conditions {
+        vocabulary.set_expected(
+          edit expects,
+          condition.property,
+          @word(condition.value),
+          @encodings,
+        )
+      }
+
+      if channel == :a { expects.alpha = none }  // Only color is multiplied by transparency.
+    }
+  }
+
+  expectations
+}
+
+// The channels that a source gives the step that makes `made`. An unconnected input gives none.
+fn Wiring.taps(self, source: Source, made: Channel, expectations: Expectations) -> List<Tap> {
+  channels: List<Channel> = if source.channels is some(value) { @channels(value) } else { [made] }
+  image = @inputs.get(source.input) else return []
+  channels.map(channel => Tap {
+    from: image[Int(channel)],
+    input: source.input,
+    expects: expectations.get((source.input, channel)) else Expectation {},
+  })
+}
+
+fn Wiring.delivered_channels(self) -> List<Channel> {
+  @operation.rules
+    .filter(rule => rule.action is :delivers)
+    .flat_map(rule => @channels(rule.channels))
+}
+
+fn Wiring.channels(self, value: Value) -> List<Channel> { vocabulary.parse_channels(@word(value)) }
+
+fn Wiring.word(self, value: Value) -> Text {
+  match value {
+    :literal(word) => word
+    :setting(name) => {
+      if @node.settings.get(name) is some(given) { return given }
+      @operation.settings[name] else panic("a node gives each setting that has no default")
+    }
+  }
+}
