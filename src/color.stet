@@ -5,6 +5,12 @@ pub type Channel = r | g | b | a
 // An encoding is unknown if the table doesn't list its name, or if nobody named it.
 pub type Encoding = known(Text) | unknown(Text)
 
+pub fn Encoding.label(self) -> Str {
+  match self {
+    :known(name) | :unknown(name) => name
+  }
+}
+
 pub const unnamed: Encoding = :unknown("unknown")
 
 // Whether color has been multiplied by transparency. It makes no difference to opaque color.

@@ -3,9 +3,11 @@ import ./color { Alpha, Encoding }
 import ./flow { Step, Tap }
 import ./tracing { State }
 
-// How a step's input is wrong: the step's conversion has been done already, the layers that it
-// combines disagree, or it just isn't what the step expects.
-pub type Conflict = repeated | between_layers | unexpected
+// How a step's input is wrong, from the most telling case to the least.
+pub type Conflict =
+  | between_layers  // The layers that the step combines disagree.
+  | repeated        // The step's conversion has been done already.
+  | unexpected      // It just isn't what the step expects.
 
 pub type Fault = encoding(Conflict) | alpha(Conflict) | lost_highlights | unknown_encoding
 

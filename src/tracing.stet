@@ -1,4 +1,5 @@
 // Works out the state of every channel in a flow, and where that state began.
+import graph
 import ./color { Alpha, Encoding }
 import ./flow { Flow, Step, StepId }
 
@@ -31,6 +32,15 @@ pub fn trace_states(flow: Flow) -> List<State> {
   }
 
   states
+}
+
+// Returns every step whose clipping is still in this step's result.
+pub fn clips_before(flow: Flow, states: [State], id: StepId) -> List<StepId> {
+  clipped = graph.reachable(
+    [id],
+    at => flow.steps[at].layers.map(layer => layer.from).filter(from => states[from].is_clipped),
+  )
+  clipped.filter(at => flow.steps[at].change.clips).keys()
 }
 
 // `earlier` has the states of all the steps before this one, so its size is this step's id.

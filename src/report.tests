@@ -1,0 +1,141 @@
+import ./operations
+import ./wiring
+
+const common: Str = embed "../examples/common.table"
+
+// The report's lines, without the blank ones and the summary.
+fn reported(lines: [Str]) -> List<Text> {
+  parsed = operations.parse(common)
+  graph = shot.parse(lines.join("\n"), parsed)
+  text = write("g", graph, wiring.wire(graph, parsed)).text
+  text.lines()
+    .filter(line => not line.is_empty() and not line.starts_with("Checked "))
+    .map(line => "{line}")
+}
+
+test "a repeated conversion points at the first one" {
+  expect reported([
+    "plate = Read encoding=srgb alpha=opaque",
+    "once = Colorspace in=plate from=srgb to=linear",
+    "soft = Blur in=once",
+    "twice = Colorspace in=soft from=srgb to=linear",
+    "out = Write in=twice encoding=linear",
+  ])
+    == [
+      "g:4: color converted twice at twice (Colorspace)",
+      "  in.rgb is linear since once (line 2), but should be srgb",
+      "  reaches out (line 5)",
+    ]
+}
+
+test "mismatched layers show where both states began" {
+  expect reported([
+    "sky = Read encoding=linear alpha=premultiplied",
+    "logo = Read encoding=srgb alpha=straight",
+    "comp = Over B=sky A=logo",
+    "out = Write in=comp encoding=linear",
+  ])
+    == [
+      "g:3: layers differ in encoding at comp (Over)",
+      "  B.rgb is linear since sky (line 1)",
+      "  A.rgb is srgb since logo (line 2), but should be linear",
+      "  reaches out (line 4)",
+      "g:3: layers differ in premultiplication at comp (Over)",
+      "  B.rgb is premultiplied since sky (line 1)",
+      "  A.rgb is straight since logo (line 2), but should be premultiplied",
+      "  reaches out (line 4)",
+    ]
+}
+
+test "every clip is named, however the color is converted afterward" {
+  expect reported([
+    "plate = Read encoding=logc alpha=opaque highlights=clipped",
+    "lin = Colorspace in=plate from=logc to=linear",
+    "limit = Clamp in=lin channels=r",
+    "lift = Grade in=limit highlights=intact",
+    "out = Write in=lift encoding=linear",
+    "preview = Write in=lift encoding=linear highlights=any",
+  ])
+    == [
+      "g:5: highlights lost at out (Write)",
+      "  in.r was clipped at plate (line 1), limit (line 3), but should be intact",
+      "  in.gb was clipped at plate (line 1), but should be intact",
+      "  reaches out (line 5)",
+    ]
+}
+
+test "a clipped mask doesn't clip the color that it steers" {
+  expect reported([
+    "plate = Read encoding=linear alpha=opaque",
+    "matte = Clamp in=plate channels=rgba",
+    "lift = Grade in=plate mask=matte",
+    "out = Write in=lift encoding=linear",
+  ]) == []
+}
+
+test "a mismatch in a channel that's replaced or left out reaches nothing" {
+  expect reported([
+    "plate = Read encoding=linear alpha=opaque",
+    "bad = Colorspace in=plate from=srgb to=linear channels=b",
+    "fixed = Shuffle in=bad b=g",
+    "out = Write in=fixed encoding=linear",
+    "red = Write in=bad encoding=linear channels=r",
+  ]) == []
+}
+
+test "an unknown encoding is reported once, however often it's used" {
+  expect reported([
+    "plate = Read encoding=slog3 alpha=opaque",
+    "soft = Blur in=plate",
+    "lin = Colorspace in=plate from=slog3 to=linear",
+    "comp = Over B=lin A=soft",
+    "out = Write in=comp encoding=linear",
+    "raw = Write in=plate encoding=slog3",
+    "spare = Read alpha=opaque",
+  ])
+    == [
+      "g:1: unknown encoding at plate (Read)",
+      "  rgb is slog3, which isn't one of the table's encodings",
+      "  reaches out (line 5), raw (line 6)",
+      "g:7: note: unknown encoding at spare (Read)",
+      "  rgb has no stated encoding",
+      "  reaches no delivered output",
+    ]
+}
+
+test "a misspelled expectation isn't taken as met" {
+  expect reported(["plate = Read encoding=srgb alpha=opaque", "out = Write in=plate encoding=sRGB"])
+    == [
+      "g:2: unknown encoding at out (Write)",
+      "  in.rgb should be sRGB, which isn't one of the table's encodings",
+      "  reaches out (line 2)",
+    ]
+}
+
+test "disabling a conversion undoes it, and disabling a merge drops its other layer" {
+  expect reported([
+    "plate = Read encoding=srgb alpha=opaque",
+    "lin = Colorspace in=plate from=srgb to=linear disabled",
+    "logo = Read encoding=logc alpha=straight highlights=clipped",
+    "comp = Over A=logo B=lin disabled",
+    "out = Write in=comp encoding=linear",
+  ])
+    == [
+      "g:5: wrong encoding at out (Write)",
+      "  in.rgb is srgb since plate (line 1), but should be linear",
+      "  reaches out (line 5)",
+    ]
+}
+
+test "a disabled source is reported only if it's used" {
+  expect reported([
+    "plate = Read encoding=linear alpha=opaque disabled",
+    "spare = Read disabled",
+    "out = Write in=plate encoding=linear",
+  ])
+    == [
+      "g:1: unknown encoding at plate (Read)",
+      "  rgba is missing, since a disabled source has no input to pass through",
+      "  reaches out (line 3)",
+    ]
+}
