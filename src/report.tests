@@ -1,3 +1,4 @@
+import ./model { Draft }
 import ./operations
 import ./wiring
 
@@ -138,4 +139,77 @@ test "a disabled source is reported only if it's used" {
       "  rgba is missing, since a disabled source has no input to pass through",
       "  reaches out (line 3)",
     ]
+}
+
+fn graph_line(position: Int, draft: Draft) -> Text {
+  main = "n{model.input_of(position, draft.main)}"
+  side = "n{model.input_of(position, draft.side)}"
+  words = match draft.tool {
+    :source(space, alpha, is_clipped) => "Read encoding={space} alpha={alpha} highlights={if is_clipped { "clipped" } else { "intact" }}"
+    :convert(from, to, bands) => "Colorspace in={main} from={from} to={to} channels={bands}"
+    :premult => "Premult in={main}"
+    :unpremult => "Unpremult in={main}"
+    :clamp(bands) => "Clamp in={main} channels={bands}"
+    :glow => "Glow in={main}"
+    :masked_grade => "Grade in={main} mask={side}"
+    :keyer => "Keyer in={main}"
+    :shuffle_red(band) => "Shuffle in={main} r={band}"
+    :over => "Over A={side} B={main}"
+    :dissolve => "Dissolve B={main} A={side}"
+    :write(space, bands, needs_highlights) => "Write in={main} encoding={space} channels={bands} highlights={if needs_highlights { "intact" } else { "any" }}"
+  }
+
+  "n{position} = {words}{if draft.is_disabled() { " disabled" } else { "" }}"
+}
+
+// Splits a report into the model's facts, with one for each channel and each output.
+fn facts_in(lines: [Text]) -> Set<Text> {
+  var facts = Set<Text>(), heading = ""
+  for line in lines {
+    if line.strip_prefix("  reaches ") is some(outputs) {
+      if outputs == "no delivered output" { continue }
+      for output in outputs.split_text(", ") { facts.add("{heading}: reaches {output}") }
+    } else if line.strip_prefix("  ") is some(remark) {
+      (subject, some(rest)) = remark.cut(' ') else panic("a remark has several words")
+      letters_at = (subject.find('.') else -1) + 1
+      for letter in subject[letters_at..].chars {
+        facts.add("{heading}: {subject[..letters_at]}{letter} {rest}")
+      }
+    } else {
+      words = line.words().filter(word => word != "note:")
+      heading = words[1..words.size - 1].join(" ")
+    }
+  }
+
+  facts
+}
+
+test "matches a plain model" (first: model.Space, middle: List<Draft>, last: model.Space) {
+  start = Draft { tool: :source(first, :premultiplied, false), main: 1, side: 1, switch: 0 }
+  drafts = [start] + middle + [Draft { ..start, tool: :write(last, :rgba, true) }]
+  lines = List.filled_by(drafts.size, position => graph_line(position, drafts[position]))
+  expect facts_in(reported(lines.map(line => line[..]))).keys().sorted()
+    == model.facts(drafts).keys().sorted()
+}
+
+const broken: Str = embed "../examples/broken.graph"
+
+fn damaged(text: Str, position: u16, new_byte: u8?) -> Text {
+  var bytes = copy text.bytes
+  at = Int(position) % bytes.size
+  if new_byte is some(byte) { bytes[at] = byte } else { bytes.truncate(at) }
+  bytes.utf8_lossy()
+}
+
+test "a damaged graph or table is checked or refused, and never crashes" (
+  is_table: Bool,
+  position: u16,
+  new_byte: u8?,
+) {
+  table_text = if is_table { damaged(common, position, new_byte) } else { "{common}" }
+  graph_text = if is_table { "{broken}" } else { damaged(broken, position, new_byte) }
+  parsed = operations.parse(table_text) catch _ { return }
+  graph = shot.parse(graph_text, parsed) catch _ { return }
+  wired = wiring.wire(graph, parsed) catch _ { return }
+  expect write("g", graph, wired).text.contains("Checked ")
 }
