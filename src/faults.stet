@@ -17,8 +17,9 @@ pub fn faults_at(step: Step, states: [State]) -> List<Fault> {
 
   claim result.any(fault => fault is :encoding(_)) == has_encoding_mismatch(step, states)
   claim result.any(fault => fault is :alpha(_)) == has_alpha_mismatch(step, states)
-  claim result.has(:lost_highlights)
-    == step.any_tap(tap => { tap.expects.needs_highlights and states[tap.from].is_clipped })
+  claim result.has(:lost_highlights) == any tap in step.layers + step.guides {
+    tap.expects.needs_highlights and states[tap.from].is_clipped
+  }
 
   // The step that gives a channel an unknown encoding always says so.
   claim every name: Text {
@@ -121,26 +122,29 @@ pub fn unknown_expected(tap: Tap, found: State) -> Encoding? {
 }
 
 spec fn has_encoding_mismatch(step: Step, states: [State]) -> Bool {
-  step.reads_only_before(states.size)
-    and ((any tap in step.layers + step.guides {
-      tap.expects.encoding is some(expected)
-        and encodings_clash(expected, states[tap.from].encoding.value)
-    })
-      or any a in step.layers {
-        any b in step.layers {
-          encodings_clash(states[a.from].encoding.value, states[b.from].encoding.value)
-        }
-      })
+  if not step.reads_only_before(states.size) { return false }
+  is_unexpected = any tap in step.layers + step.guides {
+    tap.expects.encoding is some(expected)
+      and encodings_clash(expected, states[tap.from].encoding.value)
+  }
+
+  is_unexpected or any a in step.layers {
+    any b in step.layers {
+      encodings_clash(states[a.from].encoding.value, states[b.from].encoding.value)
+    }
+  }
 }
 
 spec fn has_alpha_mismatch(step: Step, states: [State]) -> Bool {
-  step.reads_only_before(states.size)
-    and ((any tap in step.layers + step.guides {
-      found = states[tap.from].alpha.value
-      tap.expects.alpha is some(expected) and found != :opaque and found != expected
-    })
-      or (any a in step.layers { states[a.from].alpha.value == :straight })
-        and (any b in step.layers { states[b.from].alpha.value == :premultiplied }))
+  if not step.reads_only_before(states.size) { return false }
+  is_unexpected = any tap in step.layers + step.guides {
+    found = states[tap.from].alpha.value
+    tap.expects.alpha is some(expected) and found != :opaque and found != expected
+  }
+
+  has_straight = any layer in step.layers { states[layer.from].alpha.value == :straight }
+  has_multiplied = any layer in step.layers { states[layer.from].alpha.value == :premultiplied }
+  is_unexpected or (has_straight and has_multiplied)
 }
 
 spec fn encodings_clash(a: Encoding, b: Encoding) -> Bool {
