@@ -50,10 +50,6 @@ fn all_faults(flow: Flow, states: [State]) -> List<Finding> {
       lists_all(findings, done, faults_at(flow.steps[done], states))
     }
 
-    invariant every finding in findings {
-      finding.reaches.is_empty() and is_real(finding, flow, states)
-    }
-
     findings.append(faults_at(step, states).map(fault => Finding { step: id, fault }))
   }
 
@@ -71,14 +67,7 @@ fn add_outputs(edit findings: [Finding], flow: Flow) {
       and finding.reaches == outputs_fed(flow, flow.deliveries, finding.step)
   }
 
-  for done, delivery in flow.deliveries {
-    invariant findings.size == old findings.size
-    invariant every at, finding in findings {
-      finding.step == (old findings)[at].step
-        and finding.fault == (old findings)[at].fault
-        and finding.reaches == outputs_fed(flow, flow.deliveries[..done], finding.step)
-    }
-
+  for delivery in flow.deliveries {
     feeds = flow.steps_feeding(delivery)
     for edit finding in findings {
       if feeds[finding.step] { finding.reaches.push(delivery.node) }

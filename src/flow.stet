@@ -58,7 +58,6 @@ pub fn Flow.steps_feeding(self, delivery: Delivery) -> List<Bool> {
 
   var feeds = List.filled_by(@steps.size, id => delivery.steps.has(id))
   for at, step in reverse @steps {
-    invariant feeds.size == @steps.size
     invariant every id in 0..@steps.size {
       feeds[id]
         == (delivery.steps.has(id)

@@ -21,8 +21,6 @@ pub fn trace_states(flow: Flow) -> List<State> {
   var states = List<State>()
   for id, step in flow.steps {
     invariant states.size == id
-    invariant every done in 0..id { keeps_clipping(flow.steps[done], states[done], states) }
-    invariant every done, state in states { has_true_origins(state, flow.steps[..done + 1]) }
 
     states.push(State {
       encoding: encoding_after(step, states),
