@@ -14,3 +14,26 @@
 4. Once highlights are clipped, no later conversion counts as restoring them.
 5. An unknown encoding is reported once, at its source, and never passes as correct in silence.
 6. A graph or a table that can't be understood is refused, and is never called clean.
+
+## Other rules
+- A node has at most one problem each for encoding, alpha, highlights and unknown encodings. They're
+  listed in the order of the graph's lines.
+- A conversion counts as repeated if its input isn't what it expects, and is already what it produces.
+- A mismatch is reported at every node whose expectation it breaks. Clipping is a problem only where
+  something expects intact highlights, and then every clip on the way there is named.
+- After a mismatch, a node still produces what the table says. Layers that are combined take the
+  first one's encoding and its beginning, and the alpha of the first that decides their opacity.
+- Producing the state that a channel already has doesn't move that state's beginning.
+- Names are case-sensitive, so `sRGB` is unknown to a table that lists `srgb`.
+- Expecting an encoding that the table doesn't list is reported as an unknown encoding at that node,
+  unless the channel arrives with that same name.
+- A new channel is unknown, straight and intact, apart from what its operation produces.
+- Color stays opaque until an operation produces another alpha state, whatever happens to channel `a`.
+- Channel `a` meets any `alpha` expectation. If it's copied into color, it counts as premultiplied.
+- A node that delivers passes its main input on unchanged, so its own mismatches reach only itself.
+- A disabled node needs only its main input. Its other inputs reach nothing, it delivers nothing,
+  and the values of its settings aren't checked.
+- If two lines of an operation set the same thing, the later one wins, but nothing undoes `clipped`.
+  A `mixes` or `stacks` line is skipped if none of its inputs is connected.
+- Reading stops at the first mistake in a file. A loop is refused even if it runs through a disabled
+  node, and so is an operation with a second input that it never mixes, stacks or uses.
