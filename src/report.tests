@@ -144,22 +144,31 @@ test "a disabled source is reported only if it's used" {
 fn graph_line(position: Int, draft: Draft) -> Text {
   main = "n{model.input_of(position, draft.main)}"
   side = "n{model.input_of(position, draft.side)}"
+  mask = "mask=n{model.input_of(position, draft.mask)}"
   words = match draft.tool {
-    :source(space, alpha, is_clipped) => "Read encoding={space} alpha={alpha} highlights={if is_clipped { "clipped" } else { "intact" }}"
+    :source(space, alpha, clips) =>
+      "Read encoding={space} alpha={alpha} {only_if(clips, "highlights=clipped")}"
     :convert(from, to, bands) => "Colorspace in={main} from={from} to={to} channels={bands}"
     :premult => "Premult in={main}"
     :unpremult => "Unpremult in={main}"
     :clamp(bands) => "Clamp in={main} channels={bands}"
+    :blur => "Blur in={main}"
     :glow => "Glow in={main}"
-    :masked_grade => "Grade in={main} mask={side}"
+    :grade(bands, is_masked, clips) => "Grade in={main} channels={bands} {only_if(is_masked, mask)} {only_if(clips, "highlights=clipped")}"
+    :saturation => "Saturation in={main}"
     :keyer => "Keyer in={main}"
-    :shuffle_red(band) => "Shuffle in={main} r={band}"
-    :over => "Over A={side} B={main}"
+    :copy_alpha(band) => "CopyAlpha B={main} A={side} from={band}"
+    :shuffle(red, green, blue) => "Shuffle in={main} r={red} g={green} b={blue}"
+    :over(is_masked) => "Over A={side} B={main} {only_if(is_masked, mask)}"
     :dissolve => "Dissolve B={main} A={side}"
-    :write(space, bands, needs_highlights) => "Write in={main} encoding={space} channels={bands} highlights={if needs_highlights { "intact" } else { "any" }}"
+    :write(space, alpha, bands, needs_highlights) => "Write in={main} encoding={space} alpha={alpha} channels={bands} {only_if(not needs_highlights, "highlights=any")}"
   }
 
-  "n{position} = {words}{if draft.is_disabled() { " disabled" } else { "" }}"
+  "n{position} = {words} {only_if(draft.is_disabled(), "disabled")}"
+}
+
+fn only_if(condition: Bool, word: Str) -> Str {
+  if condition { word } else { "" }
 }
 
 // Splits a report into the model's facts, with one for each channel and each output.
@@ -185,8 +194,8 @@ fn facts_in(lines: [Text]) -> Set<Text> {
 }
 
 test "matches a plain model" (first: model.Space, middle: List<Draft>, last: model.Space) {
-  start = Draft { tool: :source(first, :premultiplied, false), main: 1, side: 1, switch: 0 }
-  drafts = [start] + middle + [Draft { ..start, tool: :write(last, :rgba, true) }]
+  start = Draft { tool: :source(first, :premultiplied, false) }
+  drafts = [start] + middle + [Draft { tool: :write(last, :premultiplied, :rgba, true) }]
   lines = List.filled_by(drafts.size, position => graph_line(position, drafts[position]))
   expect facts_in(reported(lines.map(line => line[..]))).keys().sorted()
     == model.facts(drafts).keys().sorted()
