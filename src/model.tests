@@ -1,45 +1,15 @@
 // A plain model of the checker for the common table, which shares no code with it. Where the
 // checker searches back from each output, this carries every mistake forward in the channels that
 // it spoils.
+import ./drafts { Band, Draft, Multiplied, Space, Tool, input_of, lines_of, operation_name }
 
-// The table doesn't list slog, and `unknown` is what a channel is if nobody names its encoding.
-pub type Space = linear | srgb | logc | slog | unknown
-pub type Multiplied = straight | premultiplied | opaque
-pub type Band = r | g | b | a
-pub type Bands = rgb | r | a | rgba
+type Kind = unknown | encoding | alpha | clip
 
-fn Space.is_listed(self) -> Bool { self is :linear | :srgb | :logc }
+// A line of the report, for one channel. `input` is empty if it's about the node's result.
+data Remark { input: Text, band: Band, text: Text }
 
-fn Bands.has(self, band: Band) -> Bool { @name.contains(band.name) }
-
-pub type Tool =
-  | source(Space, Multiplied, is_clipped: Bool)
-  | convert(from: Space, to: Space, Bands)
-  | premult
-  | unpremult
-  | clamp(Bands)
-  | blur
-  | glow
-  | grade(Bands, is_masked: Bool, clips: Bool)
-  | saturation
-  | keyer
-  | copy_alpha(Band)
-  | shuffle(Band, Band, Band)
-  | over(is_masked: Bool)
-  | dissolve
-  | write(Space, Multiplied, Bands, needs_highlights: Bool)
-
-// The node at position 3 is named n3, and is on line 4. Its inputs count back from there.
-pub data Draft { tool: Tool, main: Back = 1, side: Back = 1, mask: Back = 1, switch: Switch = 0 }
-pub type Back = u8 where 1 <= it <= 3
-pub type Switch = u8 where it <= 4
-
-pub fn Draft.is_disabled(self) -> Bool { @switch == 4 }
-
-pub fn input_of(position: Int, back: Back) -> Int { max(position - back, 0) }
-
-// A remark is a line of the report, for one channel. Of a kind's titles, the lowest rank is shown.
-data Mistake { node: Int, kind: Text, rank: Int, title: Text, remark: Text }
+// `node` is a line, as it is throughout. Of a kind's titles, the one of lowest rank is shown.
+data Mistake { node: Int, spoils: Band, kind: Kind, rank: Int, title: Text, remark: Remark }
 
 data Pixels {
   space: Space,
@@ -52,7 +22,8 @@ data Pixels {
 
 // An input's channel, and what the node wants of it.
 data Use {
-  name: Text,
+  input: Text,
+  band: Band,
   pixels: Pixels,
   space: Space? = none,
   multiplied: Multiplied? = none,
@@ -70,16 +41,20 @@ data Recipe {
   clips: Bool = false,
 }
 
-fn place(node: Int) -> Text { "n{node} (line {node + 1})" }
+fn place(node: Int) -> Text { "n{node} (line {node})" }
 
-fn unknown(node: Int, remark: Str) -> Mistake {
-  Mistake { node, kind: "unknown", rank: 0, title: "unknown encoding", remark }
+fn places(nodes: Set<Int>) -> Text { nodes.keys().sorted().map(node => place(node)).join(", ") }
+
+fn Use.remark(self, text: Str) -> Remark { Remark { input: "{@input}.", band: @band, text } }
+
+fn unknown(node: Int, spoils: Band, remark: Remark) -> Mistake {
+  Mistake { node, spoils, kind: :unknown, rank: 0, title: "unknown encoding", remark }
 }
 
 fn unlisted(space: Space) -> Text { "{space}, which isn't one of the table's encodings" }
 
 fn use_of(input: Str, image: [Pixels], band: Band) -> Use {
-  Use { name: "{input}.{band}", pixels: image[Int(band)] }
+  Use { input, band, pixels: image[Int(band)] }
 }
 
 fn matte_of(input: Str, image: [Pixels]) -> Use {
@@ -165,10 +140,10 @@ fn recipe(tool: Tool, band: Band, inputs: Inputs) -> Recipe {
 }
 
 fn wanting(used: Use, space: Space?, multiplied: Multiplied) -> Use {
-  Use { ..used, space, multiplied: if used.name.ends_with(".a") { none } else { multiplied } }
+  Use { ..used, space, multiplied: if used.band == :a { none } else { multiplied } }
 }
 
-fn mistakes_in(node: Int, made: Recipe) -> List<Mistake> {
+fn mistakes_in(node: Int, spoils: Band, made: Recipe) -> List<Mistake> {
   spaces = made.layers.map(layer => layer.pixels.space)
   states = made.layers.map(layer => layer.pixels.multiplied)
   spaces_differ = Space.all.count(space => space.is_listed() and spaces.has(space)) > 1
@@ -179,21 +154,22 @@ fn mistakes_in(node: Int, made: Recipe) -> List<Mistake> {
     found = used.pixels
     is_layer = position < made.layers.size
     if used.space is some(wanted) and not wanted.is_listed() and wanted != found.space {
-      mistakes.push(unknown(node, "{used.name} should be {unlisted(wanted)}"))
+      mistakes.push(unknown(node, spoils, used.remark("should be {unlisted(wanted)}")))
     }
 
     if found.space.is_listed() {
-      remark = "{used.name} is {found.space} since {place(found.space_since)}"
+      said = "is {found.space} since {place(found.space_since)}"
       differ = Mistake {
         node,
-        kind: "encoding",
+        spoils,
+        kind: :encoding,
         rank: 0,
         title: "layers differ in encoding",
-        remark,
+        remark: used.remark(said),
       }
 
       if used.space is some(wanted) and wanted.is_listed() and wanted != found.space {
-        wrong = Mistake { ..differ, remark: "{remark}, but should be {wanted}" }
+        wrong = Mistake { ..differ, remark: used.remark("{said}, but should be {wanted}") }
         mistakes.push(
           if spaces_differ {
             wrong
@@ -209,17 +185,18 @@ fn mistakes_in(node: Int, made: Recipe) -> List<Mistake> {
     }
 
     if found.multiplied != :opaque {
-      remark = "{used.name} is {found.multiplied} since {place(found.multiplied_since)}"
+      said = "is {found.multiplied} since {place(found.multiplied_since)}"
       differ = Mistake {
         node,
-        kind: "alpha",
+        spoils,
+        kind: :alpha,
         rank: 0,
         title: "layers differ in premultiplication",
-        remark,
+        remark: used.remark(said),
       }
 
       if used.multiplied is some(wanted) and wanted != found.multiplied {
-        wrong = Mistake { ..differ, remark: "{remark}, but should be {wanted}" }
+        wrong = Mistake { ..differ, remark: used.remark("{said}, but should be {wanted}") }
         mistakes.push(
           if states_differ {
             wrong
@@ -235,9 +212,15 @@ fn mistakes_in(node: Int, made: Recipe) -> List<Mistake> {
     }
 
     if used.needs_highlights and not found.clips.is_empty() {
-      clips = found.clips.keys().sorted().map(clip => place(clip)).join(", ")
-      remark = "{used.name} was clipped at {clips}, but should be intact"
-      mistakes.push(Mistake { node, kind: "clip", rank: 0, title: "highlights lost", remark })
+      remark = used.remark("was clipped at {places(found.clips)}, but should be intact")
+      mistakes.push(Mistake {
+        node,
+        spoils,
+        kind: :clip,
+        rank: 0,
+        title: "highlights lost",
+        remark,
+      })
     }
   }
 
@@ -249,8 +232,9 @@ fn new_pixels(node: Int, multiplied: Multiplied) -> Pixels {
 }
 
 fn missing(node: Int, band: Band) -> Pixels {
-  remark = "{band} is missing, since a disabled source has no input to pass through"
-  Pixels { ..new_pixels(node, :opaque), mistakes: Set.of([unknown(node, remark)]) }
+  text = "is missing, since a disabled source has no input to pass through"
+  mistake = unknown(node, band, Remark { input: "", band, text })
+  Pixels { ..new_pixels(node, :opaque), mistakes: Set.of([mistake]) }
 }
 
 fn cook(node: Int, band: Band, made: Recipe) -> Pixels {
@@ -278,29 +262,31 @@ fn cook(node: Int, band: Band, made: Recipe) -> Pixels {
 
   if made.clips { pixels.clips.add(node) }
   if not pixels.space.is_listed() and (made.space is not none or made.layers.is_empty()) {
-    said = if pixels.space == :unknown {
+    text = if pixels.space == :unknown {
       "has no stated encoding"
     } else {
       "is {unlisted(pixels.space)}"
     }
 
-    pixels.mistakes.add(unknown(node, "{band} {said}"))
+    pixels.mistakes.add(unknown(node, band, Remark { input: "", band, text }))
   }
 
   for used in made.layers + made.guides { pixels.mistakes.add_all(used.pixels.mistakes) }
-  pixels.mistakes.extend(mistakes_in(node, made))
+  pixels.mistakes.extend(mistakes_in(node, band, made))
   pixels
 }
 
-// Returns the report as a set of facts, such as "wrong encoding at n3: reaches n5 (line 6)".
-pub fn facts(drafts: [Draft]) -> Set<Text> {
-  var images = List<List<Pixels>>(), reported = Map<Mistake, Set<Int>>()
-  for node, draft in drafts {
+// Returns every mistake, in the order they were made, with the outputs that it ends up in.
+fn all_mistakes(drafts: [Draft]) -> Map<Mistake, Set<Int>> {
+  lines = lines_of(drafts)
+  var images = List<List<Pixels>>(), outputs = Map<Mistake, Set<Int>>()
+  for position, draft in drafts {
+    node = lines[position]
     blank = List.filled(4, new_pixels(node, :opaque))
     inputs = Inputs {
-      main: images.get(input_of(node, draft.main)) else blank,
-      side: images.get(input_of(node, draft.side)) else blank,
-      mask: images.get(input_of(node, draft.mask)) else blank,
+      main: images.get(input_of(position, draft.main)) else blank,
+      side: images.get(input_of(position, draft.side)) else blank,
+      mask: images.get(input_of(position, draft.mask)) else blank,
     }
 
     if draft.is_disabled() and draft.tool is not :source(_, _, _) {
@@ -315,28 +301,67 @@ pub fn facts(drafts: [Draft]) -> Set<Text> {
     })
 
     for band in Band.all {
-      is_delivered = draft.tool is :write(_, _, bands, _) and bands.has(band)
       for mistake in image[Int(band)].mistakes {
-        if mistake.kind == "unknown" { _ = reported.get_or_insert(mistake, Set()) }
-        if is_delivered { reported.get_or_insert(mistake, Set()).add(node) }
+        edit spoiled = outputs.get_or_insert(mistake, Set())
+        if draft.delivers(band) { spoiled.add(node) }
       }
     }
 
-    images.push(if draft.tool is :write(_, _, _, _) { inputs.main } else { image })
+    images.push(if draft.is_output() { inputs.main } else { image })
   }
 
-  var all_facts = Set<Text>()
-  for mistake, outputs in reported {
-    alike =
-      reported.keys().filter(other => other.node == mistake.node and other.kind == mistake.kind)
-    if drafts[mistake.node].is_disabled() and alike.all(other => reported[other].is_empty()) {
-      continue
+  outputs
+}
+
+fn Draft.delivers(self, band: Band) -> Bool {
+  not @is_disabled() and @tool is :write(_, _, bands, _) and bands.has(band)
+}
+
+fn Draft.is_output(self) -> Bool { Band.all.any(band => @delivers(band)) }
+
+// Remarks that differ only in their channel share a line.
+fn remark_lines(remarks: [Remark]) -> Text {
+  var lines = List<Text>()
+  for remark in remarks {
+    bands = Band.all.filter(band => remarks.has(Remark { ..remark, band }))
+    lines.push_unique("  {remark.input}{bands.map(band => band.name).join("")} {remark.text}\n")
+  }
+
+  lines.join("")
+}
+
+fn counted(count: Int, noun: Str) -> Text { "{count} {noun}{if count == 1 { "" } else { "s" }}" }
+
+pub data Expected { text: Text, problem_count: Int, note_count: Int }
+
+// Returns the whole report on a graph that's in the file g.
+pub fn report(drafts: [Draft]) -> Expected {
+  lines = lines_of(drafts)
+  outputs = all_mistakes(drafts)
+  var text = "", problem_count = 0, note_count = 0
+  for node in lines.sorted() {
+    draft = drafts[lines.find(node) else panic("it's one of them")]
+    for kind in Kind.all {
+      mistakes = outputs.keys().filter(
+        mistake => mistake.node == node
+          and mistake.kind == kind
+          and (kind == :unknown or not outputs[mistake].is_empty())
+      )
+      worst = mistakes.min_by(mistake => mistake.rank) else continue
+      reached = Set.of(mistakes.flat_map(mistake => outputs[mistake].keys()))
+      is_note = reached.is_empty()
+      if is_note and draft.is_disabled() { continue }
+      if is_note { note_count += 1 } else { problem_count += 1 }
+
+      note = if is_note { "note: " } else { "" }
+      text.add("g:{node}: {note}{worst.title} at n{node} ({operation_name(draft.tool)})\n")
+      text.add(remark_lines(mistakes.map(mistake => mistake.remark)))
+      text.add("  reaches {if is_note { "no delivered output" } else { places(reached) }}\n\n")
     }
-
-    heading = "{(alike.min_by(other => other.rank) else mistake).title} at n{mistake.node}"
-    all_facts.add("{heading}: {mistake.remark}")
-    for output in outputs { all_facts.add("{heading}: reaches {place(output)}") }
   }
 
-  all_facts
+  checked = counted(drafts.count(draft => draft.is_output()), "delivered output")
+  notes = if note_count == 0 { "" } else { ", {counted(note_count, "note")}" }
+  text.add("Checked {checked}: {counted(problem_count, "problem")}{notes}.\n")
+  Expected { text, problem_count, note_count }
 }

@@ -1,14 +1,19 @@
-import ./model { Draft }
+import ./drafts { Draft, Space }
+import ./model
 import ./operations
 import ./wiring
 
 const common: Str = embed "../examples/common.table"
 
+fn report_on(graph_text: Str, table_text: Str) -> Report {
+  parsed = operations.parse(table_text)
+  graph = shot.parse(graph_text, parsed)
+  write("g", graph, wiring.wire(graph, parsed))
+}
+
 // The report's lines, without the blank ones and the summary.
 fn reported(lines: [Str]) -> List<Text> {
-  parsed = operations.parse(common)
-  graph = shot.parse(lines.join("\n"), parsed)
-  text = write("g", graph, wiring.wire(graph, parsed)).text
+  text = report_on(lines.join("\n"), common).text
   text.lines()
     .filter(line => not line.is_empty() and not line.starts_with("Checked "))
     .map(line => "{line}")
@@ -141,64 +146,15 @@ test "a disabled source is reported only if it's used" {
     ]
 }
 
-fn graph_line(position: Int, draft: Draft) -> Text {
-  main = "n{model.input_of(position, draft.main)}"
-  side = "n{model.input_of(position, draft.side)}"
-  mask = "mask=n{model.input_of(position, draft.mask)}"
-  words = match draft.tool {
-    :source(space, alpha, clips) =>
-      "Read encoding={space} alpha={alpha} {only_if(clips, "highlights=clipped")}"
-    :convert(from, to, bands) => "Colorspace in={main} from={from} to={to} channels={bands}"
-    :premult => "Premult in={main}"
-    :unpremult => "Unpremult in={main}"
-    :clamp(bands) => "Clamp in={main} channels={bands}"
-    :blur => "Blur in={main}"
-    :glow => "Glow in={main}"
-    :grade(bands, is_masked, clips) => "Grade in={main} channels={bands} {only_if(is_masked, mask)} {only_if(clips, "highlights=clipped")}"
-    :saturation => "Saturation in={main}"
-    :keyer => "Keyer in={main}"
-    :copy_alpha(band) => "CopyAlpha B={main} A={side} from={band}"
-    :shuffle(red, green, blue) => "Shuffle in={main} r={red} g={green} b={blue}"
-    :over(is_masked) => "Over A={side} B={main} {only_if(is_masked, mask)}"
-    :dissolve => "Dissolve B={main} A={side}"
-    :write(space, alpha, bands, needs_highlights) => "Write in={main} encoding={space} alpha={alpha} channels={bands} {only_if(not needs_highlights, "highlights=any")}"
-  }
-
-  "n{position} = {words} {only_if(draft.is_disabled(), "disabled")}"
-}
-
-fn only_if(condition: Bool, word: Str) -> Str {
-  if condition { word } else { "" }
-}
-
-// Splits a report into the model's facts, with one for each channel and each output.
-fn facts_in(lines: [Text]) -> Set<Text> {
-  var facts = Set<Text>(), heading = ""
-  for line in lines {
-    if line.strip_prefix("  reaches ") is some(outputs) {
-      if outputs == "no delivered output" { continue }
-      for output in outputs.split_text(", ") { facts.add("{heading}: reaches {output}") }
-    } else if line.strip_prefix("  ") is some(remark) {
-      (subject, some(rest)) = remark.cut(' ') else panic("a remark has several words")
-      letters_at = (subject.find('.') else -1) + 1
-      for letter in subject[letters_at..].chars {
-        facts.add("{heading}: {subject[..letters_at]}{letter} {rest}")
-      }
-    } else {
-      words = line.words().filter(word => word != "note:")
-      heading = words[1..words.size - 1].join(" ")
-    }
-  }
-
-  facts
-}
-
-test "matches a plain model" (first: model.Space, middle: List<Draft>, last: model.Space) {
-  start = Draft { tool: :source(first, :premultiplied, false) }
-  drafts = [start] + middle + [Draft { tool: :write(last, :premultiplied, :rgba, true) }]
-  lines = List.filled_by(drafts.size, position => graph_line(position, drafts[position]))
-  expect facts_in(reported(lines.map(line => line[..]))).keys().sorted()
-    == model.facts(drafts).keys().sorted()
+// The lines of the graph come in any order.
+test "matches a plain model" (first: Space, middle: List<Draft>, last: Space, height: u8) {
+  nodes = [Draft { tool: :source(first, :premultiplied, false), height }]
+    + middle
+    + [Draft { tool: :write(last, :premultiplied, :rgba, true) }]
+  expected = model.report(nodes)
+  found = report_on(drafts.graph_text(nodes), common)
+  expect found.text == expected.text
+  expect (found.problem_count, found.note_count) == (expected.problem_count, expected.note_count)
 }
 
 const broken: Str = embed "../examples/broken.graph"
