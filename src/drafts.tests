@@ -1,10 +1,10 @@
-// Shots for tests to draw, and how they're written as text.
+// Shots and operations for tests to draw, and how they're written as text.
 
 // The table doesn't list slog, and `unknown` is what a channel is if nobody names its encoding.
 pub type Space = linear | srgb | logc | slog | unknown
 pub type Multiplied = straight | premultiplied | opaque
 pub type Band = r | g | b | a
-pub type Bands = rgb | r | a | rgba
+pub type Bands = rgb | r | a | rgba | ga
 
 pub fn Space.is_listed(self) -> Bool { self is :linear | :srgb | :logc }
 
@@ -26,6 +26,65 @@ pub type Tool =
   | over(is_masked: Bool)
   | dissolve
   | write(Space, Multiplied, Bands, needs_highlights: Bool)
+  | custom(Custom)
+
+// An operation that a user has added to the table, with what its one node gives for each setting.
+// A setting that's none is left to its default.
+pub data Custom {
+  is_source: Bool,
+  rules: List<Rule>,
+  space: Space?,
+  multiplied: Multiplied?,
+  bands: Bands?,
+  is_masked: Bool,
+}
+
+pub type Input = main | side | mask
+
+// A word of a rule is either written out, or taken from a setting.
+pub type Word<T> = written(T) | setting
+
+// A table has to list the encodings that it writes out.
+pub type Listed = Space where it.is_listed()
+
+pub data Source { input: Input, bands: Word<Bands>? }
+
+pub type Rule =
+  | expects_space(Input, Word<Bands>, Word<Listed>?)
+  | expects_multiplied(Input, Word<Bands>, Word<Multiplied>?)
+  | expects_highlights(Input, Word<Bands>, is_needed: Bool)
+  | produces_space(Word<Bands>, Word<Listed>)
+  | produces_multiplied(Word<Bands>, Word<Multiplied>)
+  | produces_highlights(Word<Bands>, clips: Bool)
+  | combines(Word<Bands>, Source, more: List<Source>, is_stack: Bool)
+  | creates(Word<Bands>)
+  | uses(Source, Word<Bands>)
+  | delivers(Word<Bands>)
+
+// The main input, unless it's a source, and each other input that's mixed, stacked or used.
+pub fn Custom.inputs(self) -> List<Input> {
+  if @is_source { return [] }
+  Input.all.filter(
+    input => input == :main or @rules.any(rule => match rule {
+      :combines(_, first, more, _) =>
+        first.input == input or more.any(other => other.input == input)
+      :uses(source, _) => source.input == input
+      else => false
+    })
+  )
+}
+
+// Leaves out the rules that name an input that the operation doesn't have.
+pub fn Custom.lines(self) -> List<Rule> {
+  inputs = @inputs()
+  @rules.filter(rule => match rule {
+    :expects_space(input, _, _)
+      | :expects_multiplied(input, _, _)
+      | :expects_highlights(input, _, _) => inputs.has(input)
+    :combines(_, _, _, _) | :uses(_, _) | :delivers(_) => not @is_source
+    else => true
+  })
+}
 
 // A node. Its inputs count back from its place among the drafts, and `height` says how far down the
 // file it's written.
@@ -51,22 +110,23 @@ pub fn lines_of(drafts: [Draft]) -> List<Int> {
   List.filled_by(drafts.size, at => 2 * (written.find(at) else panic("each is written")) + 1)
 }
 
-pub table operation_name(tool: Tool) -> Str {
-  :source(_, _, _)   => "Read"
-  :convert(_, _, _)  => "Colorspace"
-  :premult           => "Premult"
-  :unpremult         => "Unpremult"
-  :clamp(_)          => "Clamp"
-  :blur              => "Blur"
-  :glow              => "Glow"
-  :grade(_, _, _)    => "Grade"
-  :saturation        => "Saturation"
-  :keyer             => "Keyer"
-  :copy_alpha(_)     => "CopyAlpha"
-  :shuffle(_, _, _)  => "Shuffle"
-  :over(_)           => "Over"
-  :dissolve          => "Dissolve"
-  :write(_, _, _, _) => "Write"
+pub table operation_name(tool: Tool, line: Int) -> Text {
+  :source(_, _, _)   | _ => "Read"
+  :convert(_, _, _)  | _ => "Colorspace"
+  :premult           | _ => "Premult"
+  :unpremult         | _ => "Unpremult"
+  :clamp(_)          | _ => "Clamp"
+  :blur              | _ => "Blur"
+  :glow              | _ => "Glow"
+  :grade(_, _, _)    | _ => "Grade"
+  :saturation        | _ => "Saturation"
+  :keyer             | _ => "Keyer"
+  :copy_alpha(_)     | _ => "CopyAlpha"
+  :shuffle(_, _, _)  | _ => "Shuffle"
+  :over(_)           | _ => "Over"
+  :dissolve          | _ => "Dissolve"
+  :write(_, _, _, _) | _ => "Write"
+  :custom(_)         | _ => "Custom{line}"
 }
 
 pub fn graph_text(drafts: [Draft]) -> Text {
@@ -77,7 +137,7 @@ pub fn graph_text(drafts: [Draft]) -> Text {
     given = arguments(draft.tool, names[0], names[1], names[2])
     switch = only_if(draft.is_disabled(), "disabled")
     line = lines[position]
-    written[line - 1] = "n{line} = {operation_name(draft.tool)} {given} {switch}"
+    written[line - 1] = "n{line} = {operation_name(draft.tool, line)} {given} {switch}"
   }
 
   written.join("\n")
@@ -100,7 +160,74 @@ fn arguments(tool: Tool, main: Str, side: Str, mask: Str) -> Text {
       highlights = only_if(not needs_highlights, "highlights=any")
       "in={main} encoding={space} alpha={alpha} channels={bands} {highlights}"
     }
+    :custom(custom) => {
+      var words = List<Text>()
+      for input in custom.inputs() {
+        if input != :mask or custom.is_masked {
+          words.push("{input}={[main, side, mask][Int(input)]}")
+        }
+      }
+
+      if custom.space is some(space) { words.push("space={space}") }
+      if custom.multiplied is some(multiplied) { words.push("multiplied={multiplied}") }
+      if custom.bands is some(bands) { words.push("bands={bands}") }
+      words.join(" ")
+    }
   }
+}
+
+// The lines that the drafts' own operations add to the common table.
+pub fn table_text(drafts: [Draft]) -> Text {
+  var text = ""
+  for position, line in lines_of(drafts) {
+    tool = drafts[position].tool
+    :custom(custom) = tool else continue
+    text.add("operation {operation_name(tool, line)}\n")
+    for input in custom.inputs() { text.add("  inputs {input}{only_if(input == :mask, "?")}\n") }
+    text.add("  settings space=srgb multiplied=straight bands=rgb\n")
+    for rule in custom.lines() { text.add("  {rule_text(rule)}\n") }
+  }
+
+  text
+}
+
+fn rule_text(rule: Rule) -> Text {
+  match rule {
+    :expects_space(input, bands, space) => {
+      "expects {input}.{bands_text(bands)} encoding={space.map(word => spelled(word, "space")) else "any"}"
+    }
+    :expects_multiplied(input, bands, state) => {
+      "expects {input}.{bands_text(bands)} alpha={state.map(word => spelled(word, "multiplied")) else "any"}"
+    }
+    :expects_highlights(input, bands, is_needed) => {
+      "expects {input}.{bands_text(bands)} highlights={if is_needed { "intact" } else { "any" }}"
+    }
+    :produces_space(bands, space) =>
+      "produces {bands_text(bands)} encoding={spelled(space, "space")}"
+    :produces_multiplied(bands, state) => {
+      "produces {bands_text(bands)} alpha={spelled(state, "multiplied")}"
+    }
+    :produces_highlights(bands, clips) => {
+      "produces {bands_text(bands)} highlights={if clips { "clipped" } else { "intact" }}"
+    }
+    :combines(bands, first, more, is_stack) => {
+      sources = ([first] + more).map(source => source_text(source)).join(" ")
+      "{if is_stack { "stacks" } else { "mixes" }} {bands_text(bands)} from {sources}"
+    }
+    :creates(bands) => "creates {bands_text(bands)}"
+    :uses(source, bands) => "uses {source_text(source)} for {bands_text(bands)}"
+    :delivers(bands) => "delivers {bands_text(bands)}"
+  }
+}
+
+fn spelled<T: Shown>(word: Word<T>, setting: Str) -> Text {
+  if word is :written(value) { "{value}" } else { "${setting}" }
+}
+
+fn bands_text(word: Word<Bands>) -> Text { spelled(word, "bands") }
+
+fn source_text(source: Source) -> Text {
+  if source.bands is some(bands) { "{source.input}.{bands_text(bands)}" } else { source.input.name }
 }
 
 fn only_if(condition: Bool, word: Str) -> Text {

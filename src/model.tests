@@ -1,7 +1,10 @@
-// A plain model of the checker for the common table, which shares no code with it. Where the
-// checker searches back from each output, this carries every mistake forward in the channels that
-// it spoils.
-import ./drafts { Band, Draft, Multiplied, Space, Tool, input_of, lines_of, operation_name }
+// A plain model of the checker, which shares no code with it. Where the checker searches back from
+// each output, this carries every mistake forward in the channels that it spoils. It never reads a
+// table, so it's also a second opinion on what the common table's operations do.
+import ./drafts {
+  Band, Bands, Custom, Draft, Input, Listed, Multiplied, Source, Space, Tool, Word, input_of,
+  lines_of, operation_name,
+}
 
 type Kind = unknown | encoding | alpha | clip
 
@@ -135,8 +138,78 @@ fn recipe(tool: Tool, band: Band, inputs: Inputs) -> Recipe {
       layers: [Use { ..wanting(same, space, multiplied), needs_highlights }],
     }
     :write(_, _, _, _) => Recipe { layers: [own_alpha] }
+    :custom(custom) => custom.recipe(band, inputs)
     else => Recipe { layers: [same] }
   }
+}
+
+// Reads the rules from the last to the first, and keeps the first answer to each question.
+fn Custom.recipe(self, band: Band, inputs: Inputs) -> Recipe {
+  var made = Recipe { layers: [] }, has_layers = @is_source
+  for _, rule in reverse @lines() {
+    match rule {
+      :produces_space(bands, space) if @covers(bands, band) => {
+        made.space = made.space else @space_of(space)
+      }
+      :produces_multiplied(bands, state) if @covers(bands, band) and band != :a => {
+        made.multiplied = made.multiplied else @multiplied_of(state)
+      }
+      :produces_highlights(bands, true) if @covers(bands, band) => made.clips = true
+      :creates(bands) if @covers(bands, band) => has_layers = true
+      :combines(bands, first, more, is_stack) if @covers(bands, band) and not has_layers => {
+        made.layers = ([first] + more).flat_map(source => @uses_of(source, band, inputs))
+        made.is_stack = is_stack
+        has_layers = not made.layers.is_empty()
+      }
+      :uses(source, bands) if @covers(bands, band) => {
+        made.guides = @uses_of(source, band, inputs) + made.guides
+      }
+      else => {}
+    }
+  }
+
+  if not has_layers { made.layers = [@wanted_use(:main, band, inputs)] }
+  made
+}
+
+fn Custom.uses_of(self, source: Source, made: Band, inputs: Inputs) -> List<Use> {
+  if source.input == :mask and not @is_masked { return [] }
+  Band.all
+    .filter(band => if source.bands is some(bands) { @covers(bands, band) } else { band == made })
+    .map(band => @wanted_use(source.input, band, inputs))
+}
+
+fn Custom.wanted_use(self, input: Input, band: Band, inputs: Inputs) -> Use {
+  var used = use_of(input.name, [inputs.main, inputs.side, inputs.mask][Int(input)], band)
+  for rule in @lines() {
+    match rule {
+      :expects_space(of, bands, space) if of == input and @covers(bands, band) => {
+        used.space = space.map(word => @space_of(word))
+      }
+      :expects_multiplied(of, bands, state)
+          if of == input and @covers(bands, band) and band != :a => {
+        used.multiplied = state.map(word => @multiplied_of(word))
+      }
+      :expects_highlights(of, bands, is_needed) if of == input and @covers(bands, band) => {
+        used.needs_highlights = is_needed
+      }
+      else => {}
+    }
+  }
+
+  used
+}
+
+fn Custom.covers(self, word: Word<Bands>, band: Band) -> Bool {
+  (if word is :written(bands) { bands } else { @bands else :rgb }).has(band)
+}
+
+fn Custom.space_of(self, word: Word<Listed>) -> Space {
+  if word is :written(space) { space } else { @space else :srgb }
+}
+
+fn Custom.multiplied_of(self, word: Word<Multiplied>) -> Multiplied {
+  if word is :written(state) { state } else { @multiplied else :straight }
 }
 
 fn wanting(used: Use, space: Space?, multiplied: Multiplied) -> Use {
@@ -289,7 +362,7 @@ fn all_mistakes(drafts: [Draft]) -> Map<Mistake, Set<Int>> {
       mask: images.get(input_of(position, draft.mask)) else blank,
     }
 
-    if draft.is_disabled() and draft.tool is not :source(_, _, _) {
+    if draft.is_disabled() and not draft.is_source() {
       images.push(inputs.main)
       continue
     }
@@ -313,8 +386,17 @@ fn all_mistakes(drafts: [Draft]) -> Map<Mistake, Set<Int>> {
   outputs
 }
 
+fn Draft.is_source(self) -> Bool {
+  @tool is :source(_, _, _) or (@tool is :custom(custom) and custom.is_source)
+}
+
 fn Draft.delivers(self, band: Band) -> Bool {
-  not @is_disabled() and @tool is :write(_, _, bands, _) and bands.has(band)
+  not @is_disabled() and match @tool {
+    :write(_, _, bands, _) => bands.has(band)
+    :custom(custom) =>
+      custom.lines().any(rule => rule is :delivers(bands) and custom.covers(bands, band))
+    else => false
+  }
 }
 
 fn Draft.is_output(self) -> Bool { Band.all.any(band => @delivers(band)) }
@@ -354,7 +436,7 @@ pub fn report(drafts: [Draft]) -> Expected {
       if is_note { note_count += 1 } else { problem_count += 1 }
 
       note = if is_note { "note: " } else { "" }
-      text.add("g:{node}: {note}{worst.title} at n{node} ({operation_name(draft.tool)})\n")
+      text.add("g:{node}: {note}{worst.title} at n{node} ({operation_name(draft.tool, node)})\n")
       text.add(remark_lines(mistakes.map(mistake => mistake.remark)))
       text.add("  reaches {if is_note { "no delivered output" } else { places(reached) }}\n\n")
     }

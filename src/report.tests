@@ -1,4 +1,4 @@
-import ./drafts { Draft, Space }
+import ./drafts { Custom, Draft, Space }
 import ./model
 import ./operations
 import ./wiring
@@ -146,15 +146,34 @@ test "a disabled source is reported only if it's used" {
     ]
 }
 
-// The lines of the graph come in any order.
-test "matches a plain model" (first: Space, middle: List<Draft>, last: Space, height: u8) {
+// Puts a source before the nodes and an output after them. The graph's lines come in any order.
+fn expect_model_report(first: Space, middle: [Draft], last: Space, height: u8) {
   nodes = [Draft { tool: :source(first, :premultiplied, false), height }]
     + middle
     + [Draft { tool: :write(last, :premultiplied, :rgba, true) }]
   expected = model.report(nodes)
-  found = report_on(drafts.graph_text(nodes), common)
+  found = report_on(drafts.graph_text(nodes), "{common}{drafts.table_text(nodes)}")
   expect found.text == expected.text
   expect (found.problem_count, found.note_count) == (expected.problem_count, expected.note_count)
+}
+
+test "matches a plain model" (first: Space, middle: List<Draft>, last: Space, height: u8) {
+  expect_model_report(first, middle, last, height)
+}
+
+test "matches a plain model, with operations that a user wrote" (
+  first: Space,
+  middle: List<(Draft, Custom?)>,
+  last: Space,
+  height: u8,
+) {
+  nodes = middle.map(((draft, own)) => if own is some(custom) {
+    Draft { ..draft, tool: :custom(custom) }
+  } else {
+    draft
+  })
+
+  expect_model_report(first, nodes, last, height)
 }
 
 const broken: Str = embed "../examples/broken.graph"
