@@ -64,7 +64,9 @@ fn alpha_conflict(step: Step, states: [State]) -> Conflict? {
   require step.reads_only_before(states.size)
 
   if disagree(step.layers, layer => comparable_alpha(states[layer.from])) { return :between_layers }
-  if step.layers.any(layer => {
+
+  // Channel a always counts as premultiplied, but no step multiplies it.
+  if step.channel != :a and step.layers.any(layer => {
     state = states[layer.from]
     has_wrong_alpha(layer, state) and step.change.alpha == state.alpha.value
   }) {

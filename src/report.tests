@@ -12,8 +12,8 @@ fn report_on(graph_text: Str, table_text: Str) -> Report {
 }
 
 // The report's lines, without the blank ones and the summary.
-fn reported(lines: [Str]) -> List<Text> {
-  text = report_on(lines.join("\n"), common).text
+fn reported(lines: [Str], more_operations: [Str] = []) -> List<Text> {
+  text = report_on(lines.join("\n"), common + more_operations.join("\n")).text
   text.lines()
     .filter(line => not line.is_empty() and not line.starts_with("Checked "))
     .map(line => "{line}")
@@ -50,6 +50,22 @@ test "mismatched layers show where both states began" {
       "  B.rgb is premultiplied since sky (line 1)",
       "  A.rgb is straight since logo (line 2), but should be premultiplied",
       "  reaches out (line 4)",
+    ]
+}
+
+test "color that's copied into alpha hasn't been multiplied twice" {
+  expect reported(
+    [
+      "ship = Read encoding=linear alpha=premultiplied",
+      "matte = GreenMatte in=ship",
+      "out = Write in=matte encoding=linear",
+    ],
+    ["operation GreenMatte", "inputs in", "mixes a from in.g", "expects in.g alpha=straight"],
+  )
+    == [
+      "g:2: wrong premultiplication at matte (GreenMatte)",
+      "  in.g is premultiplied since ship (line 1), but should be straight",
+      "  reaches out (line 3)",
     ]
 }
 
