@@ -25,8 +25,8 @@
   first one's encoding and its beginning, and the alpha of the first that decides their opacity.
 - Producing the state that a channel already has doesn't move that state's beginning.
 - Names are case-sensitive, so `sRGB` is unknown to a table that lists `srgb`.
-- Expecting an encoding that the table doesn't list is reported as an unknown encoding at that node,
-  unless the channel arrives with that same name.
+- Expecting or producing an encoding that the table doesn't list is reported as an unknown encoding
+  at that node, unless the channel arrives with that same name.
 - A new channel is unknown, straight and intact, apart from what its operation produces.
 - Color stays opaque until an operation produces another alpha state, whatever happens to channel `a`.
 - Channel `a` meets any `alpha` expectation. If it's copied into color, it counts as premultiplied.

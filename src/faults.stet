@@ -21,21 +21,19 @@ pub fn faults_at(step: Step, states: [State]) -> List<Fault> {
     tap.expects.needs_highlights and states[tap.from].is_clipped
   }
 
-  // The step that gives a channel an unknown encoding always says so.
-  claim every name: Text {
-    if tracing.sets_encoding(step, :unknown(name)) { result.has(:unknown_encoding) }
-  }
-
-  // A step that only receives one never reports it again.
-  claim if not step.layers.is_empty() and not names_unknown_encoding(step) {
-    not result.has(:unknown_encoding)
-  }
+  // An unknown encoding is a fault where it's new to a channel, or where it's expected of a channel
+  // that doesn't have it, and nowhere else.
+  claim result.has(:unknown_encoding)
+    == (introduces_unknown(step, states) or any tap in step.layers + step.guides {
+      tap.expects.encoding is some(:unknown(name))
+        and states[tap.from].encoding.value != :unknown(name)
+    })
 
   var faults = List<Fault>()
   if encoding_conflict(step, states) is some(conflict) { faults.push(:encoding(conflict)) }
   if alpha_conflict(step, states) is some(conflict) { faults.push(:alpha(conflict)) }
   if step.any_tap(tap => misses_highlights(tap, states[tap.from])) { faults.push(:lost_highlights) }
-  if unknown_produced(step) is not none
+  if unknown_produced(step, states) is not none
       or step.any_tap(tap => unknown_expected(tap, states[tap.from]) is not none) {
     faults.push(:unknown_encoding)
   }
@@ -107,13 +105,12 @@ pub fn misses_highlights(tap: Tap, found: State) -> Bool {
   tap.expects.needs_highlights and found.is_clipped
 }
 
-// The unknown encoding that this step gives its result, if it's the source of one.
-pub fn unknown_produced(step: Step) -> Encoding? {
-  match step.change.encoding {
-    some(:unknown(_)) => step.change.encoding
-    some(:known(_)) => none
-    none => if step.layers.is_empty() { color.unnamed } else { none }
-  }
+// The unknown encoding that this step gives its result, if it's the source of one. It isn't if the
+// channel arrives with that very name, which has been reported already.
+pub fn unknown_produced(step: Step, states: [State]) -> Encoding? {
+  arriving = step.layers.first().map(first => states[first.from].encoding.value)
+  produced = step.change.encoding else arriving else color.unnamed
+  if produced is :unknown(_) and arriving != produced { produced } else { none }
 }
 
 // Expecting an unknown encoding is a source too, since nothing can be checked against it, unless
@@ -153,7 +150,9 @@ spec fn encodings_clash(a: Encoding, b: Encoding) -> Bool {
   a is :known(first) and b is :known(second) and first != second
 }
 
-spec fn names_unknown_encoding(step: Step) -> Bool {
-  step.change.encoding is some(:unknown(_))
-    or any tap in step.layers + step.guides { tap.expects.encoding is some(:unknown(_)) }
+spec fn introduces_unknown(step: Step, states: [State]) -> Bool {
+  if not step.reads_only_before(states.size) { return false }
+  if step.layers.is_empty() { return step.change.encoding is not some(:known(_)) }
+  step.change.encoding is some(:unknown(name))
+    and states[step.layers[0].from].encoding.value != :unknown(name)
 }

@@ -68,4 +68,6 @@ test "an unknown encoding is a fault only where it's introduced" {
   expect faults([state(linear)], change: Change { encoding: slog }) == [:unknown_encoding]
   expect faults([state(linear)], Expectation { encoding: slog }) == [:unknown_encoding]
   expect faults([state(slog)], Expectation { encoding: each(slog, linear) }) == []
+  expect faults([state(slog)], change: Change { encoding: slog }) == []
+  expect faults([state(color.unnamed)], change: Change { encoding: slog }) == [:unknown_encoding]
 }

@@ -334,7 +334,7 @@ fn cook(node: Int, band: Band, made: Recipe) -> Pixels {
   }
 
   if made.clips { pixels.clips.add(node) }
-  if not pixels.space.is_listed() and (made.space is not none or made.layers.is_empty()) {
+  if not pixels.space.is_listed() and pixels.space_since == node {
     text = if pixels.space == :unknown {
       "has no stated encoding"
     } else {

@@ -81,7 +81,8 @@ fn Reporter.problems(self) -> List<Problem> {
     if rank(finding.fault) < rank(problem.fault) { problem.fault = finding.fault }
     problem.reaches.extend(finding.reaches)
 
-    if finding.fault == :unknown_encoding and faults.unknown_produced(step) is some(encoding) {
+    if finding.fault == :unknown_encoding
+        and faults.unknown_produced(step, @states) is some(encoding) {
       problem.add(Remark { input: none, text: @describe_source(step.node, encoding) }, step.channel)
     }
 

@@ -125,6 +125,19 @@ test "an unknown encoding is reported once, however often it's used" {
     ]
 }
 
+test "an unknown encoding isn't reported again by a node that produces it once more" {
+  expect reported([
+    "plate = Read encoding=slog3 alpha=opaque",
+    "same = Colorspace in=plate from=slog3 to=slog3",
+    "out = Write in=same encoding=slog3",
+  ])
+    == [
+      "g:1: unknown encoding at plate (Read)",
+      "  rgb is slog3, which isn't one of the table's encodings",
+      "  reaches out (line 3)",
+    ]
+}
+
 test "a misspelled expectation isn't taken as met" {
   expect reported(["plate = Read encoding=srgb alpha=opaque", "out = Write in=plate encoding=sRGB"])
     == [

@@ -83,7 +83,7 @@ spec fn has_true_origins(state: State, steps: [Step]) -> Bool {
     and sets_alpha(steps[state.alpha.began], state.alpha.value)
 }
 
-pub spec fn sets_encoding(step: Step, encoding: Encoding) -> Bool {
+spec fn sets_encoding(step: Step, encoding: Encoding) -> Bool {
   match step.change.encoding {
     some(produced) => encoding == produced
     none => step.layers.is_empty() and encoding is :unknown(_)
