@@ -17,7 +17,13 @@ pub fn at_line<T>(line: Int, work: fn() -> T fails Invalid) -> T {
 pub fn each_line(text: Str, handle: fn(Int, [Str]) fails Invalid) {
   for index, line in text.lines() {
     at_line(index + 1, () => {
-      (content, _) = line.cut('#')
+      (content, comment) = line.cut('#')
+
+      // An editor may show the rest as a line of its own, which would then go unchecked.
+      if comment is some(rest)
+          and rest.chars.any(c => c is '\r' | '\u{85}' | '\u{2028}' | '\u{2029}') {
+        refuse("the comment has a line break that isn't LF or CR LF")
+      }
 
       // Names are printed in reports, so they mustn't be able to control a terminal.
       if content.chars.any(c => c != '\t' and c.is_unsafe_to_print()) {
@@ -51,6 +57,11 @@ test "comments and blank lines are skipped, but still counted" {
 
 test "a control character is refused" {
   expect each_line("a\nb\u{1b}[2J", (_, _) => {}) fails InputError { line: some(2), .. }
+}
+
+test "a stray line break can't hide a line in a comment" {
+  line_break = each("\r", "\u{85}", "\u{2028}", "\u{2029}")
+  expect each_line("a\n# note{line_break}b", (_, _) => {}) fails InputError { line: some(2), .. }
 }
 
 expect split_pair("from=srgb") == ("from", some("srgb"))
