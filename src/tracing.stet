@@ -11,6 +11,10 @@ pub data State { encoding: Traced<Encoding>, alpha: Traced<Alpha>, is_clipped: B
 pub fn trace_states(flow: Flow) -> List<State> {
   claim result.size == flow.steps.size
 
+  // A channel has what its step produces, or else what its layers bring. A guide has no say.
+  claim every id, step in flow.steps { has_right_encoding(step, result[id], result) }
+  claim every id, step in flow.steps { has_right_alpha(step, result[id], result) }
+
   // A channel is clipped just when its step clips or one of its layers was clipped already,
   // whatever else the step does.
   claim every id, step in flow.steps { keeps_clipping(step, result[id], result) }
@@ -68,6 +72,35 @@ fn changed<T: Equal + Copy>(before: Traced<T>, produced: T?, id: StepId) -> Trac
   } else {
     before
   }
+}
+
+spec fn has_right_encoding(step: Step, state: State, states: [State]) -> Bool {
+  found = state.encoding.value
+  if step.change.encoding is some(produced) { return found == produced }
+  first = step.layers.first() else return found == color.unnamed
+  first.from < states.size and found == states[first.from].encoding.value
+}
+
+spec fn has_right_alpha(step: Step, state: State, states: [State]) -> Bool {
+  found = state.alpha.value
+  if step.change.alpha is some(produced) { return found == produced }
+  if step.layers.is_empty() { return found == :straight }
+  alpha_giver(step, states) is some(giver) and found == states[giver].alpha.value
+}
+
+// A stack is opaque if any layer is, and a mix only if all are. Its alpha state comes from the
+// first layer that's like it in that.
+spec fn alpha_giver(step: Step, states: [State]) -> StepId? {
+  claim if result is some(giver) { giver < states.size }
+
+  if not step.reads_only_before(states.size) { return none }
+  is_opaque = if step.is_stack {
+    any layer in step.layers { states[layer.from].alpha.value == :opaque }
+  } else {
+    every layer in step.layers { states[layer.from].alpha.value == :opaque }
+  }
+
+  step.layers.first_where(layer => (states[layer.from].alpha.value == :opaque) == is_opaque)?.from
 }
 
 spec fn keeps_clipping(step: Step, state: State, states: [State]) -> Bool {
