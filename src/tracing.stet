@@ -1,4 +1,6 @@
 // Works out the state of every channel in a flow, and where that state began.
+part proofs/tracing
+
 import graph
 import ./color { Alpha, Encoding }
 import ./flow { Flow, Step, StepId }
@@ -22,9 +24,16 @@ pub fn trace_states(flow: Flow) -> List<State> {
   // The step that's named as a state's beginning did set that state.
   claim every id, state in result { has_true_origins(state, flow.steps[..id + 1]) }
 
+  // It's on this channel's own branch, and the channel has had that state ever since, but not
+  // before.
+  claim every id, state in result { state.encoding.began == encoding_start(flow, result, id) }
+  claim every id, state in result { state.alpha.began == alpha_start(flow, result, id) }
+
   var states = List<State>()
   for id, step in flow.steps {
     invariant states.size == id
+    invariant every done in 0..id { keeps_encoding_start(flow.steps[done], done, states) }
+    invariant every done in 0..id { keeps_alpha_start(flow.steps[done], done, states) }
 
     states.push(State {
       encoding: encoding_after(step, states),
@@ -33,6 +42,8 @@ pub fn trace_states(flow: Flow) -> List<State> {
     })
   }
 
+  proof encodings_start_there(flow, states)
+  proof alphas_start_there(flow, states)
   states
 }
 
@@ -91,7 +102,9 @@ spec fn has_right_alpha(step: Step, state: State, states: [State]) -> Bool {
 // A stack is opaque if any layer is, and a mix only if all are. Its alpha state comes from the
 // first layer that's like it in that.
 spec fn alpha_giver(step: Step, states: [State]) -> StepId? {
-  claim if result is some(giver) { giver < states.size }
+  claim if result is some(giver) {
+    giver < states.size and step.layers.any(layer => layer.from == giver)
+  }
 
   if not step.reads_only_before(states.size) { return none }
   is_opaque = if step.is_stack {
@@ -114,6 +127,26 @@ spec fn has_true_origins(state: State, steps: [Step]) -> Bool {
     and sets_encoding(steps[state.encoding.began], state.encoding.value)
     and state.alpha.began < steps.size
     and sets_alpha(steps[state.alpha.began], state.alpha.value)
+}
+
+// Walks back from a step for as long as its first layer already had the same encoding.
+spec fn encoding_start(flow: Flow, states: [State], id: Int) -> Int {
+  decreases id
+
+  if not 0 <= id < min(flow.steps.size, states.size) { return id }
+  first = flow.steps[id].layers.first() else return id
+  if states[first.from].encoding.value != states[id].encoding.value { return id }
+  encoding_start(flow, states, first.from)
+}
+
+// The same for alpha, along the layers that gave it.
+spec fn alpha_start(flow: Flow, states: [State], id: Int) -> Int {
+  decreases id
+
+  if not 0 <= id < min(flow.steps.size, states.size) { return id }
+  giver = alpha_giver(flow.steps[id], states) else return id
+  if states[giver].alpha.value != states[id].alpha.value { return id }
+  alpha_start(flow, states, giver)
 }
 
 spec fn sets_encoding(step: Step, encoding: Encoding) -> Bool {
