@@ -21,6 +21,7 @@ type Problem {
 }
 
 type Reporter { shot: read Shot, flow: read Flow, states: List<State> }
+  claim @states == tracing.trace_states(@flow)
 
 // A node's problems are listed in this order. Of two conflicts, the first one gives the title.
 table rank(fault: Fault) -> (Int, Int) {

@@ -1,7 +1,6 @@
 // Works out the state of every channel in a flow, and where that state began.
 part proofs/tracing
 
-import graph
 import ./color { Alpha, Encoding }
 import ./flow { Flow, Step, StepId }
 
@@ -49,11 +48,52 @@ pub fn trace_states(flow: Flow) -> List<State> {
 
 // Returns every step whose clipping is still in this step's result.
 pub fn clips_before(flow: Flow, states: [State], id: StepId) -> List<StepId> {
-  clipped = graph.reachable(
-    [id],
-    at => flow.steps[at].layers.map(layer => layer.from).filter(from => states[from].is_clipped),
-  )
-  clipped.filter(at => flow.steps[at].change.clips).keys()
+  proved require id < states.size and traces_clipping(flow, states)
+
+  // It names the steps that clip and go into this one as layers, whatever comes between, and no
+  // others.
+  claim every at: StepId { result.has(at) == is_clip_in(flow, at, id) }
+
+  // So a clipped channel always has a clip to name.
+  claim result.is_empty() == not states[id].is_clipped
+
+  var clipped = Set.of([id]), searched = 0
+  while searched < clipped.size {
+    invariant clipped.has(id) and 0 <= searched <= clipped.size
+    invariant every at in clipped { goes_into(flow, at, id) and at < flow.steps.size }
+    invariant every done in 0..searched {
+      has_clipped_layers(clipped, flow.steps[clipped.key_at(done)], states)
+    }
+
+    at = clipped.key_at(searched)
+    proof layers_go_into(flow, at, id)
+    clipped.extend(clipped_layers(flow.steps[at], states))
+    searched += 1
+  }
+
+  prove every at in clipped { has_clipped_layers(clipped, flow.steps[at], states) }
+  prove every at: StepId {
+    if is_clip_in(flow, at, id) { clipped.has(at) }
+  } by {
+    search_finds_clip(flow, states, clipped, at, id)
+  }
+
+  proof clipping_has_a_cause(flow, states, id)
+  prove every at: StepId {
+    if is_clip_in(flow, at, id) { states[id].is_clipped }
+  } by {
+    clipping_lasts(flow, states, at, id)
+  }
+
+  clipped.keys().filter(at => flow.steps[at].change.clips)
+}
+
+fn clipped_layers(step: Step, states: [State]) -> List<StepId> {
+  claim every from: StepId {
+    result.has(from) == step.layers.any(layer => layer.from == from and states[from].is_clipped)
+  }
+
+  step.layers.map(layer => layer.from).filter(from => states[from].is_clipped)
 }
 
 // `earlier` has the states of all the steps before this one, so its size is this step's id.
@@ -120,6 +160,23 @@ spec fn keeps_clipping(step: Step, state: State, states: [State]) -> Bool {
   state.is_clipped
     == (step.change.clips
       or any layer in step.layers { layer.from < states.size and states[layer.from].is_clipped })
+}
+
+pub spec fn traces_clipping(flow: Flow, states: [State]) -> Bool {
+  states.size == flow.steps.size
+    and every id, step in flow.steps { keeps_clipping(step, states[id], states) }
+}
+
+pub spec fn is_clip_in(flow: Flow, clip: Int, id: Int) -> Bool {
+  flow.steps.get(clip) is some(step) and step.change.clips and goes_into(flow, clip, id)
+}
+
+// Whether one step is the other, or a layer of it, or a layer of a layer, and so on.
+spec fn goes_into(flow: Flow, from: Int, to: Int) -> Bool {
+  decreases to
+
+  0 <= to < flow.steps.size
+    and (from == to or any layer in flow.steps[to].layers { goes_into(flow, from, layer.from) })
 }
 
 spec fn has_true_origins(state: State, steps: [Step]) -> Bool {

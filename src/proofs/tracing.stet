@@ -29,3 +29,80 @@ proof fn alphas_start_there(flow: Flow, states: [State]) {
   require every id, step in flow.steps { keeps_alpha_start(step, id, states) }
   claim every id, state in states { state.alpha.began == alpha_start(flow, states, id) }
 }
+
+proof fn clipping_lasts(flow: Flow, states: [State], clip: Int, id: Int) {
+  require traces_clipping(flow, states) and is_clip_in(flow, clip, id)
+  claim states[id].is_clipped
+  decreases id
+
+  if flow.steps[id].layers.first_where(layer => goes_into(flow, clip, layer.from)) is some(layer) {
+    clipping_lasts(flow, states, clip, layer.from)
+  }
+}
+
+proof fn clipping_has_a_cause(flow: Flow, states: [State], id: Int) {
+  require traces_clipping(flow, states) and 0 <= id < states.size
+  claim if states[id].is_clipped {
+    any clip in 0..=id { is_clip_in(flow, clip, id) }
+  }
+
+  decreases id
+
+  prove goes_into(flow, id, id)
+
+  if flow.steps[id].layers.first_where(layer => states[layer.from].is_clipped) is some(layer) {
+    clipping_has_a_cause(flow, states, layer.from)
+    prove every clip in 0..=layer.from {
+      if is_clip_in(flow, clip, layer.from) { is_clip_in(flow, clip, id) }
+    }
+  } else {
+    prove if states[id].is_clipped { is_clip_in(flow, id, id) }
+  }
+}
+
+proof fn goes_through(flow: Flow, from: Int, between: Int, to: Int) {
+  require goes_into(flow, from, between) and goes_into(flow, between, to)
+  claim goes_into(flow, from, to)
+  decreases to
+
+  if flow.steps[to].layers.first_where(layer => goes_into(flow, between, layer.from))
+      is some(layer) {
+    goes_through(flow, from, between, layer.from)
+  }
+}
+
+proof fn layers_go_into(flow: Flow, at: Int, id: Int) {
+  require goes_into(flow, at, id) and 0 <= at < flow.steps.size
+  claim every layer in flow.steps[at].layers { goes_into(flow, layer.from, id) } by {
+    prove goes_into(flow, layer.from, layer.from)
+    goes_through(flow, layer.from, at, id)
+  }
+}
+
+spec fn has_clipped_layers(found: Set<StepId>, step: Step, states: [State]) -> Bool {
+  every layer in step.layers {
+    layer.from < states.size
+      and if states[layer.from].is_clipped { found.has(layer.from) } else { true }
+  }
+}
+
+proof fn search_finds_clip(
+  flow: Flow,
+  states: [State],
+  found: Set<StepId>,
+  clip: StepId,
+  id: StepId,
+) {
+  require traces_clipping(flow, states) and is_clip_in(flow, clip, id) and found.has(id)
+  require every at in found {
+    at < flow.steps.size and has_clipped_layers(found, flow.steps[at], states)
+  }
+
+  claim found.has(clip)
+  decreases id
+
+  if flow.steps[id].layers.first_where(layer => goes_into(flow, clip, layer.from)) is some(layer) {
+    clipping_lasts(flow, states, clip, layer.from)
+    search_finds_clip(flow, states, found, clip, layer.from)
+  }
+}
