@@ -1,35 +1,19 @@
-// Gathers the findings for each node's channels into problems, and words them for an artist.
+// Words a shot's problems for an artist.
 import ./color { Channel, Encoding }
 import ./faults { Fault }
 import ./findings { Finding }
 import ./flow { Flow, NodeId, Step, StepId, Tap }
+import ./problems { Problem }
 import ./shot { Shot }
 import ./tracing { State }
 
-// A note is an unknown encoding that no delivered output depends on.
 pub data Report { text: Text, problem_count: Int, note_count: Int }
 
 // Something to say about a channel of one of a node's inputs, or of its result if there's no input.
 type Remark { input: Text?, text: Text }
 
-// All of a node's findings of one kind.
-type Problem {
-  node: NodeId,
-  fault: Fault,
-  remarks: Map<Remark, Set<Channel>> = Map(),
-  reaches: Set<NodeId> = Set(),
-}
-
 type Reporter { shot: read Shot, flow: read Flow, states: List<State> }
   claim @states == tracing.trace_states(@flow)
-
-// A node's problems are listed in this order. Of two conflicts, the first one gives the title.
-table rank(fault: Fault) -> (Int, Int) {
-  :unknown_encoding   => (0, 0)
-  :encoding(conflict) => (1, Int(conflict))
-  :alpha(conflict)    => (2, Int(conflict))
-  :lost_highlights    => (3, 0)
-}
 
 table title(fault: Fault) -> Str {
   :unknown_encoding          => "unknown encoding"
@@ -45,8 +29,8 @@ table title(fault: Fault) -> Str {
 pub fn write(file_name: Str, shot: Shot, flow: Flow) -> Report {
   reporter = Reporter { shot, flow, states: tracing.trace_states(flow) }
   var report = Report { text: "", problem_count: 0, note_count: 0 }
-  for problem in reporter.problems() {
-    if not problem.reaches.is_empty() {
+  for problem in problems.gather(findings.find(flow, reporter.states), flow) {
+    if not problem.is_note() {
       report.problem_count += 1
     } else if shot.nodes[problem.node].is_disabled {
       continue  // A source that's both disabled and unused has no encoding to be unsure of.
@@ -58,46 +42,36 @@ pub fn write(file_name: Str, shot: Shot, flow: Flow) -> Report {
   }
 
   outputs = flow.deliveries.size.with_noun("delivered output", "delivered outputs")
-  problems = report.problem_count.with_noun("problem", "problems")
+  counted = report.problem_count.with_noun("problem", "problems")
   notes = if report.note_count == 0 {
     ""
   } else {
     ", {report.note_count.with_noun("note", "notes")}"
   }
 
-  report.text.add("Checked {outputs}: {problems}{notes}.\n")
+  report.text.add("Checked {outputs}: {counted}{notes}.\n")
   report
 }
 
-// Returns the problems in the order of the graph's lines.
-fn Reporter.problems(self) -> List<Problem> {
-  var problems = Map<(NodeId, Int), Problem>()
-  for finding in findings.find(@flow, @states) {
+// Returns what there is to say about a problem, and the channels that each remark is true of.
+fn Reporter.remarks(self, problem: Problem) -> Map<Remark, Set<Channel>> {
+  var remarks = Map<Remark, Set<Channel>>()
+  for finding in problem.findings {
     step = @flow.steps[finding.step]
-    edit problem = problems.get_or_insert((step.node, rank(finding.fault).0), Problem {
-      node: step.node,
-      fault: finding.fault,
-    })
-
-    if rank(finding.fault) < rank(problem.fault) { problem.fault = finding.fault }
-    problem.reaches.extend(finding.reaches)
-
     if finding.fault == :unknown_encoding
         and faults.unknown_produced(step, @states) is some(encoding) {
-      problem.add(Remark { input: none, text: @describe_source(step.node, encoding) }, step.channel)
+      remark = Remark { input: none, text: @describe_source(step.node, encoding) }
+      remarks.get_or_insert(remark, Set()).add(step.channel)
     }
 
     for position, tap in step.layers + step.guides {
       text = @describe_tap(tap, finding.fault, is_layer: position < step.layers.size) else continue
-      problem.add(Remark { input: tap.input, text }, @flow.steps[tap.from].channel)
+      remarks.get_or_insert(Remark { input: tap.input, text }, Set())
+        .add(@flow.steps[tap.from].channel)
     }
   }
 
-  problems.values().sorted_by(problem => (problem.node, rank(problem.fault).0))
-}
-
-fn Problem.add(edit self, take remark: Remark, channel: Channel) {
-  @remarks.get_or_insert(remark, Set()).add(channel)
+  remarks
 }
 
 fn Reporter.describe_source(self, node: NodeId, encoding: Encoding) -> Text {
@@ -144,20 +118,16 @@ fn Reporter.describe_tap(self, tap: Tap, fault: Fault, is_layer: Bool) -> Text? 
 
 fn Reporter.describe(self, problem: Problem) -> Text {
   node = @shot.nodes[problem.node]
-  note = if problem.reaches.is_empty() { "note: " } else { "" }
-  var text = "{node.line}: {note}{title(problem.fault)} at {node.name} ({node.operation})\n"
-  for remark, channels in problem.remarks {
+  note = if problem.is_note() { "note: " } else { "" }
+  var text = "{node.line}: {note}{title(problem.fault())} at {node.name} ({node.operation})\n"
+  for remark, channels in @remarks(problem) {
     letters =
       Channel.all.filter(channel => channels.has(channel)).map(channel => channel.name).join("")
     subject = if remark.input is some(input) { "{input}.{letters}" } else { letters }
     text.add("  {subject} {remark.text}\n")
   }
 
-  outputs = if problem.reaches.is_empty() {
-    "no delivered output"
-  } else {
-    @places(problem.reaches)
-  }
+  outputs = if problem.is_note() { "no delivered output" } else { @places(problem.reaches()) }
 
   text + "  reaches {outputs}\n"
 }

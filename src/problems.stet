@@ -1,0 +1,69 @@
+// Gathers the findings for each node's channels into problems.
+import ./faults { Fault }
+import ./findings { Finding }
+import ./flow { Flow, NodeId }
+
+// All of a node's findings of one kind.
+pub data Problem { node: NodeId, kind: Int, findings: List<Finding> }
+
+// A node's problems are listed in the order of their kinds. Of two conflicts of one kind, the first
+// gives the title.
+table rank(fault: Fault) -> (Int, Int) {
+  :unknown_encoding   => (0, 0)
+  :encoding(conflict) => (1, Int(conflict))
+  :alpha(conflict)    => (2, Int(conflict))
+  :lost_highlights    => (3, 0)
+}
+
+// Returns the problems in the order of the graph's lines.
+pub fn gather(found: [Finding], flow: Flow) -> List<Problem> {
+  require found.all(finding => finding.step < flow.steps.size)
+
+  // No finding is left out, and none is made up.
+  claim every finding in found { result.any(problem => problem.findings.has(finding)) }
+  claim every problem in result {
+    not problem.findings.is_empty() and every finding in problem.findings {
+      found.has(finding) and belongs_in(finding, problem, flow)
+    }
+  }
+
+  // No two problems are of the same node and kind, so no finding is in two of them.
+  claim is_in_order(result)
+
+  groups = found.group_by(finding => (flow.steps[finding.step].node, rank(finding.fault).0))
+  var problems = groups.map((key, group) => Problem { node: key.0, kind: key.1, findings: group })
+  problems.sort_by(problem => (problem.node, problem.kind))
+  problems
+}
+
+// The fault that gives the problem its title.
+pub fn Problem.fault(self) -> Fault {
+  claim @findings.any(finding => finding.fault == result)
+  claim every finding in @findings { rank(result) <= rank(finding.fault) }
+
+  @findings.min_by(finding => rank(finding.fault))?.fault else panic("a problem has a finding")
+}
+
+// The delivered outputs that depend on any of the problem's channels.
+pub fn Problem.reaches(self) -> Set<NodeId> {
+  claim every output: NodeId {
+    result.has(output) == @findings.any(finding => finding.reaches.has(output))
+  }
+
+  var outputs = Set<NodeId>()
+  for finding in @findings { outputs.extend(finding.reaches) }
+  outputs
+}
+
+// A note is an unknown encoding that no delivered output depends on.
+pub fn Problem.is_note(self) -> Bool { @findings.all(finding => finding.reaches.is_empty()) }
+
+pub spec fn belongs_in(finding: Finding, problem: Problem, flow: Flow) -> Bool {
+  flow.steps.get(finding.step)?.node == problem.node and rank(finding.fault).0 == problem.kind
+}
+
+pub spec fn is_in_order(problems: [Problem]) -> Bool {
+  every at, problem in problems {
+    every earlier in problems[..at] { (earlier.node, earlier.kind) < (problem.node, problem.kind) }
+  }
+}
