@@ -30,6 +30,9 @@ pub fn find(flow: Flow, states: [State]) -> List<Finding> {
     finding.reaches == outputs_fed(flow, flow.deliveries, finding.step)
   }
 
+  // So some finding reaches an output just when an output depends on a step that has a fault.
+  claim result.any(finding => not finding.reaches.is_empty()) == has_delivered_fault(flow, states)
+
   var findings = all_faults(flow, states)
   add_outputs(edit findings, flow)
   findings.retain(finding => finding.fault == :unknown_encoding or not finding.reaches.is_empty())
@@ -72,6 +75,12 @@ fn add_outputs(edit findings: [Finding], flow: Flow) {
     for edit finding in findings {
       if feeds[finding.step] { finding.reaches.push(delivery.node) }
     }
+  }
+}
+
+pub spec fn has_delivered_fault(flow: Flow, states: [State]) -> Bool {
+  states.size == flow.steps.size and any id, step in flow.steps {
+    is_delivered(flow, id) and not faults_at(step, states).is_empty()
   }
 }
 

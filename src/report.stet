@@ -27,30 +27,60 @@ table title(fault: Fault) -> Str {
 }
 
 pub fn write(file_name: Str, shot: Shot, flow: Flow) -> Report {
-  reporter = Reporter { shot, flow, states: tracing.trace_states(flow) }
-  var report = Report { text: "", problem_count: 0, note_count: 0 }
-  for problem in problems.gather(findings.find(flow, reporter.states), flow) {
-    if not problem.is_note() {
-      report.problem_count += 1
-    } else if shot.nodes[problem.node].is_disabled {
-      continue  // A source that's both disabled and unused has no encoding to be unsure of.
-    } else {
-      report.note_count += 1
+  // There's a problem just when a delivered output depends on a step that has a fault.
+  claim (result.problem_count > 0) == findings.has_delivered_fault(flow, tracing.trace_states(flow))
+
+  // Each problem and each note is written once, in order, and is counted as what it is.
+  spec listed = Reporter(shot, flow).problems()
+  claim result.problem_count == listed.count(problem => not problem.is_note())
+  claim result.note_count == listed.count(problem => problem.is_note())
+  claim result.text.bytes
+    == listed.flat_map(problem => Reporter(shot, flow).describe(file_name, problem).bytes)
+      + summary(flow.deliveries.size, result.problem_count, result.note_count).bytes
+
+  reporter = Reporter(shot, flow)
+  shown = reporter.problems()
+  note_count = shown.count(problem => problem.is_note())
+  problem_count = shown.count(problem => not problem.is_note())
+  prove (problem_count > 0) == shown.any(problem => not problem.is_note())
+  var text = ""
+  for problem in shown { text.add(reporter.describe(file_name, problem)) }
+  text.add(summary(flow.deliveries.size, problem_count, note_count))
+  Report { text, problem_count, note_count }
+}
+
+fn summary(output_count: Int, problem_count: Int, note_count: Int) -> Text {
+  outputs = output_count.with_noun("delivered output", "delivered outputs")
+  notes = if note_count == 0 { "" } else { ", {note_count.with_noun("note", "notes")}" }
+  "Checked {outputs}: {problem_count.with_noun("problem", "problems")}{notes}.\n"
+}
+
+fn Reporter.new(shot: Shot, flow: Flow) -> Reporter {
+  Reporter { shot, flow, states: tracing.trace_states(flow) }
+}
+
+// Returns the problems and the notes, in the order of the graph's lines.
+fn Reporter.problems(self) -> List<Problem> {
+  spec found = findings.find(@flow, @states)
+
+  // Only a disabled source that reaches no output is left out. It has no encoding to be unsure of.
+  claim every finding in found {
+    result.any(problem => problem.findings.has(finding))
+      or (finding.reaches.is_empty() and @shot.nodes[@flow.steps[finding.step].node].is_disabled)
+  }
+
+  claim every problem in result {
+    not problem.findings.is_empty() and every finding in problem.findings {
+      found.has(finding) and problems.belongs_in(finding, problem, @flow)
     }
-
-    report.text.add("{file_name}:{reporter.describe(problem)}\n")
   }
 
-  outputs = flow.deliveries.size.with_noun("delivered output", "delivered outputs")
-  counted = report.problem_count.with_noun("problem", "problems")
-  notes = if report.note_count == 0 {
-    ""
-  } else {
-    ", {report.note_count.with_noun("note", "notes")}"
-  }
+  claim problems.is_in_order(result)
+  claim result.any(problem => not problem.is_note()) == findings.has_delivered_fault(@flow, @states)
 
-  report.text.add("Checked {outputs}: {counted}{notes}.\n")
-  report
+  var gathered = problems.gather(findings.find(@flow, @states), @flow)
+  gathered.retain(problem => not (problem.is_note() and @shot.nodes[problem.node].is_disabled))
+  gathered
 }
 
 // Returns what there is to say about a problem, and the channels that each remark is true of.
@@ -116,10 +146,11 @@ fn Reporter.describe_tap(self, tap: Tap, fault: Fault, is_layer: Bool) -> Text? 
   }
 }
 
-fn Reporter.describe(self, problem: Problem) -> Text {
+fn Reporter.describe(self, file_name: Str, problem: Problem) -> Text {
   node = @shot.nodes[problem.node]
   note = if problem.is_note() { "note: " } else { "" }
-  var text = "{node.line}: {note}{title(problem.fault())} at {node.name} ({node.operation})\n"
+  var text =
+    "{file_name}:{node.line}: {note}{title(problem.fault())} at {node.name} ({node.operation})\n"
   for remark, channels in @remarks(problem) {
     letters =
       Channel.all.filter(channel => channels.has(channel)).map(channel => channel.name).join("")
@@ -129,7 +160,7 @@ fn Reporter.describe(self, problem: Problem) -> Text {
 
   outputs = if problem.is_note() { "no delivered output" } else { @places(problem.reaches()) }
 
-  text + "  reaches {outputs}\n"
+  text + "  reaches {outputs}\n\n"
 }
 
 fn Reporter.place_of(self, step: StepId) -> Text { @place(@flow.steps[step].node) }
