@@ -36,6 +36,21 @@ fn with_text<T: Owned>(file: cli.File, work: fn(Str) -> T fails InputError) -> T
 fn printable_name(file: cli.File) -> Text { printf.replace_control_chars(file.text()) }
 
 fn check(options: Options) -> Report {
+  // There's a report only if both files were read and understood, and it's the one for those files.
+  claim if succeeds {
+    any io.read_text(table_path, _) returned table_text {
+      any io.read_text(graph_path, _) returned graph_text {
+        table_path == options.operations.path()
+          and graph_path == options.graph.path()
+          and operations.parse(table_text) returns parsed
+          and shot.parse(graph_text, parsed) returns graph
+          and wiring.wire(graph, parsed) returns flow
+          and not flow.deliveries.is_empty()
+          and result == report.write(printable_name(options.graph), graph, flow)
+      }
+    }
+  }
+
   operations_table = with_text(options.operations, text => operations.parse(text))
   with_text(options.graph, text => {
     graph = shot.parse(text, operations_table)
@@ -52,7 +67,28 @@ fn check(options: Options) -> Report {
 }
 
 fn main() -> u8 {
+  claim every run(_) returned code { result == code }
+
   options = cli.read<Options>("colorcheck") catch e { return cli.report(e) }
+  run(options)
+}
+
+// The claims spell out the exit codes, since other people's scripts depend on them.
+fn run(options: Options) -> u8 {
+  claim check.calls.size == 1
+
+  // Input that's refused is never called clean.
+  claim if check failed _ { result == 2 and io.printed() == "" }
+
+  // Otherwise it prints the whole report and nothing else, and fails just if there's a problem.
+  claim every check(_) returned checked {
+    if io.with_stdout failed _ {
+      result == 3
+    } else {
+      io.printed() == checked.text and result == if checked.problem_count > 0 { 1 } else { 0 }
+    }
+  }
+
   checked = check(options) catch e {
     io.print_error("colorcheck: {e.message}")
     return exit_bad_input

@@ -7,7 +7,7 @@ import ./problems { Problem }
 import ./shot { Shot }
 import ./tracing { State }
 
-pub data Report { text: Text, problem_count: Int, note_count: Int }
+pub data Report { text: Text, problem_count: Size, note_count: Size }
 
 // Something to say about a channel of one of a node's inputs, or of its result if there's no input.
 type Remark { input: Text?, text: Text }

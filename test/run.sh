@@ -30,5 +30,11 @@ expect_text out 'Checked 2 delivered outputs: 0 problems.'
 expect_exit 2 "$PROGRAM" missing "$examples/common.table"
 expect_text err 'no such file or folder'
 
+# A clean shot doesn't pass if its report was lost.
+code=0
+"$PROGRAM" "$examples/fixed.graph" "$examples/common.table" >&- 2> err || code=$?
+[ "$code" = 3 ] || { echo "expected exit code 3 with no standard output, but got $code"; exit 1; }
+expect_text err 'the report is incomplete'
+
 expect_exit 0 "$PROGRAM" --help
 expect_text out usage
