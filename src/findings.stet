@@ -39,6 +39,38 @@ pub fn find(flow: Flow, states: [State]) -> List<Finding> {
   findings
 }
 
+// A shot is never clean if a delivered output depends on a channel whose encoding is unknown.
+pub proof fn unknown_never_passes(flow: Flow, states: [State], id: StepId) {
+  require states == tracing.trace_states(flow) and id < states.size
+  claim if is_delivered(flow, id) and states[id].encoding.value is :unknown(_) {
+    has_delivered_fault(flow, states)
+  }
+
+  decreases id
+
+  if flow.steps[id].layers.first() is some(first) {
+    prove every delivery in flow.deliveries {
+      if flow.steps_feeding(delivery)[id] { flow.steps_feeding(delivery)[first.from] }
+    }
+
+    prove if is_delivered(flow, id) { is_delivered(flow, first.from) }
+    unknown_never_passes(flow, states, first.from)
+  }
+}
+
+// An unknown encoding that a channel has is a fault at the step where it began, and at no step that
+// merely passes it on or produces it again.
+pub proof fn unknown_is_reported_at_its_source(flow: Flow, states: [State], id: StepId) {
+  require states == tracing.trace_states(flow) and id < states.size
+
+  spec step = flow.steps[id]
+  spec encoding = states[id].encoding
+  claim if not step.any_tap(tap => tap.expects.encoding is some(:unknown(_))) {
+    faults_at(step, states).has(:unknown_encoding)
+      == (encoding.value is :unknown(_) and encoding.began == id)
+  }
+}
+
 fn all_faults(flow: Flow, states: [State]) -> List<Finding> {
   require states.size == flow.steps.size
 

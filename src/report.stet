@@ -115,6 +115,16 @@ fn Reporter.describe_source(self, node: NodeId, encoding: Encoding) -> Text {
 
 // Returns none if the tap has no part in the fault.
 fn Reporter.describe_tap(self, tap: Tap, fault: Fault, is_layer: Bool) -> Text? {
+  // A remark on an encoding or an alpha state gives that state, and the node where it began.
+  spec arrived = @states[tap.from]
+  claim if fault is :encoding(_) and result is some(text) {
+    @names_start(text, arrived.encoding.value.label(), arrived.encoding.began)
+  }
+
+  claim if fault is :alpha(_) and result is some(text) {
+    @names_start(text, arrived.alpha.value.name, arrived.alpha.began)
+  }
+
   state = @states[tap.from]
   match fault {
     :encoding(conflict) => {
@@ -171,4 +181,10 @@ fn Reporter.place(self, id: NodeId) -> Text {
 
 fn Reporter.places(self, ids: Set<NodeId>) -> Text {
   ids.keys().sorted().map(id => @place(id)).join(", ")
+}
+
+spec fn Reporter.names_start(self, text: Str, state: Str, began: StepId) -> Bool {
+  @flow.steps.get(began) is some(step)
+    and @shot.nodes.get(step.node) is some(node)
+    and text.starts_with("is {state} since {node.name} (line {node.line})")
 }
