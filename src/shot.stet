@@ -17,6 +17,12 @@ pub data Node {
 pub data Shot { nodes: List<Node>, order: List<NodeId> }
 
 pub fn parse(text: Str, operations_table: Table) -> Shot {
+  // The order leaves out no node, so none goes unchecked.
+  claim if succeeds {
+    result.order.size == result.nodes.size
+      and every id in 0..result.nodes.size { result.order.has(id) }
+  }
+
   // An input may name a later line, so all the names are collected first.
   var ids = Map<Text, NodeId>()
   syntax.each_line(text, (_, words) => {

@@ -19,8 +19,17 @@ type Wiring {
 }
 
 pub fn wire(graph: Shot, operations_table: Table) -> Flow {
+  // No output goes unchecked, and nothing else counts as one.
+  claim if succeeds {
+    result.deliveries.map(delivery => delivery.node)
+      == graph.order.filter(id => is_output(graph, id, operations_table))
+  }
+
   var flow = Flow.new(), images = Map<NodeId, Image>()
-  for id in graph.order {
+  for at, id in graph.order {
+    invariant flow.deliveries.map(delivery => delivery.node)
+      == graph.order[..at].filter(done => is_output(graph, done, operations_table))
+
     node = graph.nodes[id]
     wiring = Wiring {
       id,
@@ -41,6 +50,12 @@ fn Wiring.add_to(self, edit flow: Flow) -> Image {
   // A disabled node passes on its main input, and adds nothing that could change, fault or deliver.
   claim if @node.is_disabled and @operation.inputs.first() is some(main) {
     succeeds and @inputs.get(main.name) == result and identical(flow, old flow)
+  }
+
+  claim if succeeds {
+    flow.deliveries.map(delivery => delivery.node)
+      == (old flow.deliveries).map(delivery => delivery.node)
+        + if not @node.is_disabled and @operation.delivers() { [@id] } else { [] }
   }
 
   if @node.is_disabled {
@@ -168,4 +183,11 @@ fn Wiring.word(self, value: Value) -> Text {
       @operation.settings[name] else panic("a node gives each setting that has no default")
     }
   }
+}
+
+spec fn is_output(graph: Shot, id: NodeId, operations_table: Table) -> Bool {
+  graph.nodes.get(id) is some(node)
+    and not node.is_disabled
+    and operations_table.operations.get(node.operation) is some(operation)
+    and any rule in operation.rules { rule.action is :delivers }
 }
