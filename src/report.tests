@@ -226,3 +226,36 @@ test "a damaged graph or table is checked or refused, and never crashes" (
   wired = wiring.wire(graph, parsed) catch _ { return }
   expect write("g", graph, wired).text.contains("Checked ")
 }
+
+const fixed: Str = embed "../examples/fixed.graph"
+
+// Returns the text with an x added to one of its words, for each word that isn't in a comment.
+fn typos(text: Str) -> List<(Text, Text)> {
+  lines = text.lines().map(line => line.cut('#').0.words().map(word => "{word}"))
+  var copies = List<(Text, Text)>()
+  for row, words in lines {
+    for column, word in words {
+      var changed = copy lines
+      changed[row][column].push('x')
+      copies.push((word, changed.map(line => line.join(" ")).join("\n")))
+    }
+  }
+
+  copies
+}
+
+fn is_called_clean(graph_text: Str, table_text: Str) -> Bool {
+  checked = report_on(graph_text, table_text) catch _ { return false }
+  checked.problem_count == 0
+}
+
+test "a typo in a graph is refused or reported, unless it only renames an output" {
+  passing = typos(fixed).filter(((_, text)) => is_called_clean(text, common))
+  expect passing.map(((word, _)) => word) == ["final", "preview"]
+}
+
+test "a typo in a table is refused or reported, unless it only renames something unused" {
+  passing = typos(common).filter(((_, text)) => is_called_clean(fixed, text))
+  expect passing.map(((word, _)) => word).join(" ")
+    == "rec709 acescct Grade Saturation Glow Keyer CopyAlpha Shuffle Dissolve"
+}
