@@ -1,4 +1,4 @@
-import ./drafts { Custom, Draft, Space }
+import ./drafts { Custom, Draft, Rule, Source, Space }
 import ./model
 import ./operations
 import ./wiring
@@ -203,6 +203,69 @@ test "matches a plain model, with operations that a user wrote" (
   })
 
   expect_model_report(first, nodes, last, height)
+}
+
+fn own_operation(
+  rules: List<Rule>,
+  is_source: Bool = false,
+  is_masked: Bool = true,
+) -> drafts.Tool {
+  :custom(Custom { is_source, rules, space: none, multiplied: none, bands: :rgba, is_masked })
+}
+
+const main_input = Source { input: :main, bands: none }
+const side_input = Source { input: :side, bands: none }
+const mask_input = Source { input: :mask, bands: none }
+
+// One or two of each kind of line. They all cover the same channels, so any two of them meet.
+const overlapping_rules: List<Rule> = [
+  :expects_space(:main, :setting, none),
+  :expects_multiplied(:side, :setting, none),
+  :expects_highlights(:side, :setting, false),
+  :produces_space(:setting, :written(:linear)),
+  :produces_space(:setting, :written(:srgb)),
+  :produces_multiplied(:setting, :written(:straight)),
+  :produces_multiplied(:setting, :written(:premultiplied)),
+  :produces_highlights(:setting, true),
+  :produces_highlights(:setting, false),
+  :combines(:setting, side_input, [main_input], false),
+  :combines(:setting, main_input, [mask_input], false),
+  :combines(:setting, main_input, [side_input, mask_input], true),
+  :combines(:setting, mask_input, [], true),
+  :creates(:setting),
+  :uses(side_input, :setting),
+  :uses(mask_input, :setting),
+  :delivers(:written(:r)),
+  :delivers(:written(:ga)),
+]
+
+// Drawn operations seldom have two lines that bear on each other, so this tries every pair.
+test "matches a plain model, for any two lines of an operation" {
+  set_time_limit(120s)
+  unmet: List<Rule> = [
+    :expects_space(:main, :setting, :written(:logc)),
+    :expects_space(:side, :setting, :written(:linear)),
+    :expects_multiplied(:side, :setting, :written(:premultiplied)),
+    :expects_highlights(:side, :setting, true),
+    :expects_highlights(:mask, :setting, false),
+  ]
+
+  clipped_srgb: List<Rule> = [
+    :produces_space(:setting, :written(:srgb)),
+    :produces_highlights(:setting, true),
+  ]
+  rules = each(unmet, []) + [each(overlapping_rules), each(overlapping_rules)]
+  expect_model_report(
+    :linear,
+    [
+      Draft { tool: own_operation(clipped_srgb, is_source: true) },
+      Draft { tool: :source(:logc, :opaque, true) },
+      Draft { tool: own_operation(rules, is_masked: each(true, false)), main: 3, side: 2, mask: 1 },
+      Draft { tool: :write(:srgb, :straight, :rgba, true) },
+    ],
+    :linear,
+    0,
+  )
 }
 
 const broken: Str = embed "../examples/broken.graph"
