@@ -21,6 +21,29 @@ pub fn faults_at(step: Step, states: [State]) -> List<Fault> {
     tap.expects.needs_highlights and states[tap.from].is_clipped
   }
 
+  // Layers are said to differ just when they do. Otherwise a conversion is called repeated just
+  // when a layer isn't what's expected, and is already what the step produces.
+  claim result.has(:encoding(:between_layers)) == layers_differ_in_encoding(step, states)
+  claim result.has(:alpha(:between_layers)) == layers_differ_in_alpha(step, states)
+  claim result.has(:encoding(:repeated))
+    == (not layers_differ_in_encoding(step, states) and any layer in step.layers {
+      found = states[layer.from].encoding.value
+      layer.expects.encoding is some(expected)
+        and encodings_clash(expected, found)
+        and step.change.encoding == found
+    })
+
+  claim result.has(:alpha(:repeated))
+    == (step.channel != :a
+      and not layers_differ_in_alpha(step, states)
+      and any layer in step.layers {
+        found = states[layer.from].alpha.value
+        layer.expects.alpha is some(expected)
+          and found != :opaque
+          and found != expected
+          and step.change.alpha == found
+      })
+
   // An unknown encoding is a fault where it's new to a channel, or where it's expected of a channel
   // that doesn't have it, and nowhere else.
   claim result.has(:unknown_encoding)
@@ -127,7 +150,12 @@ spec fn has_encoding_mismatch(step: Step, states: [State]) -> Bool {
       and encodings_clash(expected, states[tap.from].encoding.value)
   }
 
-  is_unexpected or any a in step.layers {
+  is_unexpected or layers_differ_in_encoding(step, states)
+}
+
+spec fn layers_differ_in_encoding(step: Step, states: [State]) -> Bool {
+  if not step.reads_only_before(states.size) { return false }
+  any a in step.layers {
     any b in step.layers {
       encodings_clash(states[a.from].encoding.value, states[b.from].encoding.value)
     }
@@ -141,9 +169,14 @@ spec fn has_alpha_mismatch(step: Step, states: [State]) -> Bool {
     tap.expects.alpha is some(expected) and found != :opaque and found != expected
   }
 
+  is_unexpected or layers_differ_in_alpha(step, states)
+}
+
+spec fn layers_differ_in_alpha(step: Step, states: [State]) -> Bool {
+  if not step.reads_only_before(states.size) { return false }
   has_straight = any layer in step.layers { states[layer.from].alpha.value == :straight }
   has_multiplied = any layer in step.layers { states[layer.from].alpha.value == :premultiplied }
-  is_unexpected or (has_straight and has_multiplied)
+  has_straight and has_multiplied
 }
 
 spec fn encodings_clash(a: Encoding, b: Encoding) -> Bool {

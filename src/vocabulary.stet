@@ -35,6 +35,11 @@ pub fn set_expected(
 }
 
 pub fn set_produced(edit change: Change, property: Property, word: Str, encodings: Set<Text>) {
+  // No word of a table or a graph undoes a clip.
+  claim if succeeds {
+    change.clips == (old change.clips or (property == :highlights and word == "clipped"))
+  }
+
   match property {
     :encoding => change.encoding = parse_encoding(word, encodings)
     :alpha => change.alpha = parse_alpha(word)
