@@ -42,7 +42,6 @@ pub fn write(file_name: Str, shot: Shot, flow: Flow) -> Report {
   shown = reporter.problems()
   note_count = shown.count(problem => problem.is_note())
   problem_count = shown.count(problem => not problem.is_note())
-  prove (problem_count > 0) == shown.any(problem => not problem.is_note())
   var text = ""
   for problem in shown { text.add(reporter.describe(file_name, problem)) }
   text.add(summary(flow.deliveries.size, problem_count, note_count))

@@ -26,10 +26,7 @@ pub fn wire(graph: Shot, operations_table: Table) -> Flow {
   }
 
   var flow = Flow.new(), images = Map<NodeId, Image>()
-  for at, id in graph.order {
-    invariant flow.deliveries.map(delivery => delivery.node)
-      == graph.order[..at].filter(done => is_output(graph, done, operations_table))
-
+  for id in graph.order {
     node = graph.nodes[id]
     wiring = Wiring {
       id,

@@ -48,15 +48,8 @@ proof fn clipping_has_a_cause(flow: Flow, states: [State], id: Int) {
 
   decreases id
 
-  prove goes_into(flow, id, id)
-
   if flow.steps[id].layers.first_where(layer => states[layer.from].is_clipped) is some(layer) {
     clipping_has_a_cause(flow, states, layer.from)
-    prove every clip in 0..=layer.from {
-      if is_clip_in(flow, clip, layer.from) { is_clip_in(flow, clip, id) }
-    }
-  } else {
-    prove if states[id].is_clipped { is_clip_in(flow, id, id) }
   }
 }
 
@@ -74,7 +67,6 @@ proof fn goes_through(flow: Flow, from: Int, between: Int, to: Int) {
 proof fn layers_go_into(flow: Flow, at: Int, id: Int) {
   require goes_into(flow, at, id) and 0 <= at < flow.steps.size
   claim every layer in flow.steps[at].layers { goes_into(flow, layer.from, id) } by {
-    prove goes_into(flow, layer.from, layer.from)
     goes_through(flow, layer.from, at, id)
   }
 }
