@@ -194,10 +194,12 @@ pub fn table_text(drafts: [Draft]) -> Text {
 fn rule_text(rule: Rule) -> Text {
   match rule {
     :expects_space(input, bands, space) => {
-      "expects {input}.{bands_text(bands)} encoding={space.map(word => spelled(word, "space")) else "any"}"
+      value = space.map(word => spelled(word, "space")) else "any"
+      "expects {input}.{bands_text(bands)} encoding={value}"
     }
     :expects_multiplied(input, bands, state) => {
-      "expects {input}.{bands_text(bands)} alpha={state.map(word => spelled(word, "multiplied")) else "any"}"
+      value = state.map(word => spelled(word, "multiplied")) else "any"
+      "expects {input}.{bands_text(bands)} alpha={value}"
     }
     :expects_highlights(input, bands, is_needed) => {
       "expects {input}.{bands_text(bands)} highlights={if is_needed { "intact" } else { "any" }}"

@@ -217,7 +217,7 @@ const main_input = Source { input: :main, bands: none }
 const side_input = Source { input: :side, bands: none }
 const mask_input = Source { input: :mask, bands: none }
 
-// One or two of each kind of line. They all cover the same channels, so any two of them meet.
+// Every kind of line, over the same channels, so that any two of them meet.
 const overlapping_rules: List<Rule> = [
   :expects_space(:main, :setting, none),
   :expects_multiplied(:side, :setting, none),
