@@ -16,9 +16,11 @@
 6. A graph or a table that can't be understood is refused, and is never called clean.
 
 ## Other rules
-- A node has at most one problem each for encoding, alpha, highlights and unknown encodings. They're
-  listed in the order of the graph's lines.
+- A node has at most one problem each for unknown encodings, encoding, alpha and highlights, in that
+  order. Nodes are listed in the order of the graph's lines.
 - A conversion counts as repeated if its input isn't what it expects, and is already what it produces.
+  Copying color into channel `a` never counts as multiplying it.
+- An `expects` line is checked only on the channels that the operation reads.
 - A mismatch is reported at every node whose expectation it breaks. Clipping is a problem only where
   something expects intact highlights, and then every clip on the way there is named.
 - After a mismatch, a node still produces what the table says. Layers that are combined take the

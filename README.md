@@ -27,7 +27,8 @@ Build it with `stet release -o out/colorcheck`, and give it a graph and a table 
     Checked 2 delivered outputs: 4 problems.
 
 examples/fixed.graph is the same shot, mended. The exit code is 0 if there are no problems, 1 if
-there are some, 2 if a file can't be read or understood, and 3 if the report can't be written.
+there are some, 2 if a file can't be read or understood, and 3 if the report can't be written. A
+closed pipe, as with `| head`, ends it with 141.
 
 ## The graph
 Each line is a node, and they may come in any order. `#` starts a comment, in either file.
@@ -77,20 +78,53 @@ same channel of the main input, and keeps its state. Declare a name before you u
 [NOTES.md](NOTES.md) has the finer rules.
 
 ## What's proved and what's tested
-The checker turns each node into one step for each channel. These are proved for any such steps:
-- A channel is clipped just when its step clips, or a layer that goes into it was clipped. So no
-  conversion restores highlights.
-- Given the states that arrive at a step, it has a mismatch just when an input isn't what it
-  expects or its layers disagree. Unknown encodings and opaque color aren't compared.
-- Every mismatch that a delivered output depends on is kept for the report, with exactly those
-  outputs, and no other mismatch is.
-- The step that's named as the beginning of an encoding or an alpha state did set that state.
-- A step that gives a channel an unknown encoding is always kept for the report. One that only
-  receives it, and names no unknown encoding itself, never is.
+The checker reads the two files, and turns each node into one step for each channel. A step has
+*layers*, which go into its result, and *guides* such as a mask, which only steer it.
+
+**Proved, for any steps:**
+- A channel has the encoding that its step produces, or else its first layer's, and a new one is
+  unknown. It has the alpha state that its step produces, or else that of the first layer that
+  decides its opacity, and a new one is straight. A guide changes neither.
+- The step that's named as the beginning of such a state set it, and is on the channel's own branch.
+  The channel has had that state ever since, and didn't have it just before. A remark on an encoding
+  or an alpha state starts with that state and that step's node.
+- A channel is clipped just when its step clips, or one of its layers was clipped. So no conversion
+  restores highlights. The search for the clips to name finds just those that go into the channel,
+  and at least one if it's clipped.
+- A step has a mismatch just when an input isn't what it expects or its layers disagree. Unknown
+  encodings and opaque color aren't compared. Whether it counts as between layers, as a repeated
+  conversion or as neither is proved too.
+- An unknown encoding is a finding at the step where it's new to a channel, and at one that expects
+  it of a channel that doesn't have it, and nowhere else. A shot always has a problem if a delivered
+  output depends on a channel whose encoding is unknown.
+- Every mismatch that a delivered output depends on is a finding, with exactly those outputs, and no
+  other mismatch is.
+- Each finding is in just one of the report's problems or notes, under its own node. Only one at a
+  disabled node that reaches no output may be left out. Each problem or note is written once, in
+  the order of the nodes.
+
+**Proved of the command:**
+- There's a report only if both files were read and accepted, and the shot has an output. Otherwise
+  the exit code is 2, and nothing goes to standard output.
+- If there's a report, it's printed whole, or else the exit code is 3. Once it's printed, the code
+  is 1 if a delivered output depends on a mismatch or an unknown encoding, and 0 if none does.
+- Every enabled node whose operation delivers is checked as an output, and no other node is.
 - A disabled node that has a main input passes on that very image, and adds no step or output.
 
-The rest is only tested: reading the files, turning the table's rules into steps, which layer's
-encoding and alpha a result inherits, finding the clips to name, choosing a problem's title, and
-gathering and wording the report. Whole reports are compared with an independent model's on
-generated graphs, and damaged files are tried. A script checks a graph of 100,000 nodes, which takes
-about half a second.
+The proofs say nothing about a run that panics, runs out of memory or is ended by a signal.
+
+**Only tested:**
+- Reading the files, and which ones are refused. There are examples of the refusals, damaged files,
+  and a typo in every word of a clean graph and of the common table.
+- Turning the table's rules into steps, giving each node its inputs' images, and which channels an
+  output delivers.
+- Which of a node's findings share a problem, the order of those problems, and their wording: the
+  title, which remarks and channels are listed, the lists of clips and outputs, and the last line.
+
+For the last two, whole reports are compared with an independent model's, byte for byte. The graphs
+are generated, with their lines in any order, from every operation of the common table and from
+generated operations. Every pair of 18 sample table lines is tried too. A script checks a graph of
+100,000 nodes, which takes about half a second.
+
+**Checked as it runs:** that a node comes after its inputs, and that a step reads only earlier
+steps. A bug there would end the run with a panic, and not with a wrong report.
