@@ -95,6 +95,22 @@ test "a clipped mask doesn't clip the color that it steers" {
   ]) == []
 }
 
+test "an opaque layer that's laid through a mask doesn't make the result opaque" {
+  expect reported([
+    "ship = Read encoding=linear alpha=premultiplied",
+    "paint = Read encoding=linear alpha=opaque",
+    "matte = Keyer in=paint",
+    "patched = Over B=ship A=paint mask=matte",
+    "again = Premult in=patched",
+    "out = Write in=again encoding=linear",
+  ])
+    == [
+      "g:5: multiplied or divided by alpha twice at again (Premult)",
+      "  in.rgb is premultiplied since ship (line 1), but should be straight",
+      "  reaches out (line 6)",
+    ]
+}
+
 test "a mismatch in a channel that's replaced or left out reaches nothing" {
   expect reported([
     "plate = Read encoding=linear alpha=opaque",
