@@ -1,6 +1,7 @@
 import ./drafts { Custom, Draft, Rule, Source, Space }
 import ./model
 import ./operations
+import ./rendering
 import ./wiring
 
 const common: Str = embed "../examples/common.table"
@@ -219,6 +220,22 @@ test "matches a plain model, with operations that a user wrote" (
   })
 
   expect_model_report(first, nodes, last, height)
+}
+
+// Opaque color meets every expectation, so a wrong "opaque" would hide all of its mismatches.
+test "an image that light gets through never passes as opaque" (middle: List<Draft>) {
+  nodes = [
+    Draft { tool: :source(:linear, :premultiplied, false) },
+    Draft { tool: :source(:linear, :opaque, false) },
+  ] + middle.filter(draft => draft.tool is not :custom(_))
+  lines = drafts.lines_of(nodes)
+  probes = lines.map(line => "probe{line} = Write in=n{line} encoding=any alpha=opaque\n")
+  found = report_on("{drafts.graph_text(nodes)}\n{probes.join("")}", common)
+  for position, transparency in rendering.transparencies(nodes) {
+    if transparency > 0.0 {
+      expect found.text.contains("wrong premultiplication at probe{lines[position]} (Write)")
+    }
+  }
 }
 
 fn own_operation(
