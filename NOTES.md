@@ -30,6 +30,8 @@
 - Expecting or producing an encoding that the table doesn't list is reported as an unknown encoding
   at that node, unless the channel arrives with that same name.
 - A new channel is unknown, straight and intact, apart from what its operation produces.
+- A stack has a mask if it `uses` a connected input that isn't one of its layers. The mask is never
+  assumed to let all of the stack through, even if it comes from an opaque image.
 - Color stays opaque until an operation produces another alpha state, whatever happens to channel `a`.
 - Channel `a` meets any `alpha` expectation. If it's copied into color, it counts as premultiplied.
 - A node that delivers passes its main input on unchanged, so its own mismatches reach only itself.

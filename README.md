@@ -64,7 +64,7 @@ same channel of the main input, and keeps its state. Declare a name before you u
 | `expects in.rgb PROPERTY=VALUE...` | What these channels of an input have to be. |
 | `produces rgb PROPERTY=VALUE...` | What these channels of the result become. |
 | `mixes rgb from B A` | The result combines these layers, which have to agree in encoding and alpha. `A` means the same channel of A, and `A.rg` means just those. With one layer, it's a copy. |
-| `stacks rgb from B A` | The same, but the result is opaque if any layer is, and not only if all are. |
+| `stacks rgb from B A` | The same, but the result is opaque if any layer is, and not only if all are. If a mask steers it, only an opaque main input has that effect. |
 | `creates a` | These channels are new, and keep nothing of the input's state. |
 | `uses mask.a for rgb` | The input steers these channels. Its mismatches reach them, but its state doesn't. |
 | `delivers rgba` | These channels are a delivered output. |

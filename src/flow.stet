@@ -8,7 +8,13 @@ pub type StepId = Size
 pub type NodeId = Size
 
 // One channel that a step reads, and the node's input that it arrives by.
-pub data Tap { from: StepId, input: Text = "in", expects: Expectation = Expectation {} }
+pub data Tap {
+  from: StepId,
+  input: Text = "in",
+  expects: Expectation = Expectation {},
+  // Whether it's a layer that covers the whole result, which is then opaque if this layer is.
+  covers: Bool = false,
+}
 
 pub data Step {
   node: NodeId = 0,
@@ -17,8 +23,6 @@ pub data Step {
   layers: List<Tap> = [],
   // The channels that only steer the step, such as a mask. Their state doesn't pass to the result.
   guides: List<Tap> = [],
-  // Whether the layers lie on top of each other, so that one opaque layer makes the result opaque.
-  is_stack: Bool = false,
   change: Change = Change {},
 }
 

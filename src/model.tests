@@ -312,14 +312,26 @@ fn missing(node: Int, band: Band) -> Pixels {
 
 fn cook(node: Int, band: Band, made: Recipe) -> Pixels {
   var pixels = made.layers.first()?.pixels else new_pixels(node, :straight)
+  is_masked = not Set.of(made.layers.map(layer => layer.input))
+    .has_all(Set.of(made.guides.map(guide => guide.input)))
+  is_stack = made.is_stack and not is_masked
   for layer in made.layers {
     is_opaque = pixels.multiplied == :opaque
-    if is_opaque != (layer.pixels.multiplied == :opaque) and is_opaque != made.is_stack {
+    if is_opaque != (layer.pixels.multiplied == :opaque) and is_opaque != is_stack {
       pixels.multiplied = layer.pixels.multiplied
       pixels.multiplied_since = layer.pixels.multiplied_since
     }
 
     pixels.clips.add_all(layer.pixels.clips)
+  }
+
+  // A masked stack is like a mix, unless it's laid on a main input that's opaque.
+  for _, layer in reverse made.layers {
+    is_main = layer.input is "B" | "main"
+    if made.is_stack and is_masked and is_main and layer.pixels.multiplied == :opaque {
+      pixels.multiplied = :opaque
+      pixels.multiplied_since = layer.pixels.multiplied_since
+    }
   }
 
   if made.space is some(space) and space != pixels.space {

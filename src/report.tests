@@ -112,6 +112,26 @@ test "an opaque layer that's laid through a mask doesn't make the result opaque"
     ]
 }
 
+test "a masked stack is opaque just if its main input is, wherever that's listed" {
+  (base, top, is_opaque) = each(("plate", "ship", true), ("ship", "plate", false))
+  lines = reported(
+    [
+      "ship = Read encoding=linear alpha=premultiplied",
+      "plate = Read encoding=linear alpha=opaque",
+      "comp = Merge base={base} top={top} mask=ship",
+      "out = Write in=comp encoding=linear alpha=opaque",
+    ],
+    [
+      "operation Merge",
+      "inputs base top mask",
+      "uses mask.a for rgba",
+      each("stacks rgba from base top", "stacks rgba from top base"),
+    ],
+  )
+
+  expect lines.is_empty() == is_opaque
+}
+
 test "a mismatch in a channel that's replaced or left out reaches nothing" {
   expect reported([
     "plate = Read encoding=linear alpha=opaque",

@@ -108,12 +108,12 @@ fn alpha_after(step: Step, earlier: [State]) -> Traced<Alpha> {
   first = step.layers.first()
     else return Traced { value: step.change.alpha else :straight, began: earlier.size }
 
-  // One opaque layer makes a stack opaque, and one that isn't opaque lets light through a mix.
-  deciding = step.layers.first_where(layer => {
-    (earlier[layer.from].alpha.value == :opaque) == step.is_stack
-  })
-
-  changed(earlier[(deciding else first).from].alpha, step.change.alpha, earlier.size)
+  // Unless an opaque layer covers the result, any layer that isn't opaque lets light through.
+  covering =
+    step.layers.first_where(layer => layer.covers and earlier[layer.from].alpha.value == :opaque)
+  transparent = step.layers.first_where(layer => earlier[layer.from].alpha.value != :opaque)
+  deciding = covering else transparent else first
+  changed(earlier[deciding.from].alpha, step.change.alpha, earlier.size)
 }
 
 // Producing the state that a channel already has doesn't move that state's beginning.
@@ -139,21 +139,22 @@ spec fn has_right_alpha(step: Step, state: State, states: [State]) -> Bool {
   alpha_giver(step, states) is some(giver) and found == states[giver].alpha.value
 }
 
-// A stack is opaque if any layer is, and a mix only if all are. Its alpha state comes from the
-// first layer that's like it in that.
+// A result is opaque if a layer that covers it is, or if all its layers are. Its alpha state comes
+// from the first layer that makes it so, or else from the first that isn't opaque.
 spec fn alpha_giver(step: Step, states: [State]) -> StepId? {
   claim if result is some(giver) {
     giver < states.size and step.layers.any(layer => layer.from == giver)
   }
 
   if not step.reads_only_before(states.size) { return none }
-  is_opaque = if step.is_stack {
-    any layer in step.layers { states[layer.from].alpha.value == :opaque }
-  } else {
-    every layer in step.layers { states[layer.from].alpha.value == :opaque }
+  is_covered = any layer in step.layers {
+    layer.covers and states[layer.from].alpha.value == :opaque
   }
 
-  step.layers.first_where(layer => (states[layer.from].alpha.value == :opaque) == is_opaque)?.from
+  is_opaque = is_covered or every layer in step.layers { states[layer.from].alpha.value == :opaque }
+  step.layers.first_where(layer => {
+    (states[layer.from].alpha.value == :opaque) == is_opaque and (layer.covers or not is_covered)
+  })?.from
 }
 
 spec fn keeps_clipping(step: Step, state: State, states: [State]) -> Bool {

@@ -5,7 +5,7 @@ const srgb: Encoding = :known("srgb")
 const linear: Encoding = :known("linear")
 
 fn step(layers: [StepId], change: Change = Change {}, is_stack: Bool = false) -> Step {
-  Step { layers: layers.map(from => Tap { from }), change, is_stack }
+  Step { layers: layers.map(from => Tap { from, covers: is_stack }), change }
 }
 
 fn last_state(steps: [Step]) -> State {

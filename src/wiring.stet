@@ -113,8 +113,7 @@ fn Wiring.steps(self) -> List<Step> {
         :combines(sources, is_stack) => {
           layers = sources.flat_map(source => @taps(source, channel, expectations))
           if layers.is_empty() { continue }  // They're all optional, and none is connected.
-          step.layers = layers
-          step.is_stack = is_stack
+          step.layers = layers.map(layer => Tap { ..layer, covers: is_stack })
         }
         :creates => step.layers = []
         :uses(source) => step.guides.append(@taps(source, channel, expectations))
@@ -123,9 +122,22 @@ fn Wiring.steps(self) -> List<Step> {
     }
   }
 
+  if @operation.inputs.first() is some(main) {
+    for edit step in steps { uncover_if_masked(edit step, main.name) }
+  }
+
   // Alpha is the same as white that has been multiplied by it, should it be copied into color.
   steps[Int(Channel.a)].change.alpha = :premultiplied
   steps
+}
+
+// An input that steers a stack without being in it is a mask. Where that holds the stack back, the
+// main input shows through, so no other layer can be relied on to cover the result.
+fn uncover_if_masked(edit step: Step, main: Str) {
+  if step.guides.all(guide => step.layers.any(layer => layer.input == guide.input)) { return }
+  for edit layer in step.layers {
+    if layer.input != main { layer.covers = false }
+  }
 }
 
 // What's expected of each channel of each input.
