@@ -60,7 +60,7 @@ test "a control character is refused" {
 }
 
 test "a stray line break can't hide a line in a comment" {
-  line_break = each("\r", "\u{85}", "\u{2028}", "\u{2029}")
+  line_break = each("\r", "\u{b}", "\u{c}", "\u{1e}", "\u{85}", "\u{2028}", "\u{2029}", "\u{1b}E")
   expect each_line("a\n# note{line_break}b", (_, _) => {}) fails InputError { line: some(2), .. }
 }
 
