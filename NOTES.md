@@ -39,6 +39,7 @@
   and the values of its settings aren't checked.
 - If two lines of an operation set the same thing, the later one wins, but nothing undoes `clipped`.
   A `mixes` or `stacks` line is skipped if none of its inputs is connected.
-- Lines end with LF or CR LF. Any other line break is refused, even in a comment.
+- Lines end with LF or CR LF. Any other line break, and any control character but a tab, is refused,
+  even in a comment.
 - Reading stops at the first mistake in a file. A loop is refused even if it runs through a disabled
   node, and so is an operation with a second input that it never mixes, stacks or uses.

@@ -19,10 +19,9 @@ pub fn each_line(text: Str, handle: fn(Int, [Str]) fails Invalid) {
     at_line(index + 1, () => {
       (content, comment) = line.cut('#')
 
-      // An editor may show the rest as a line of its own, which would then go unchecked.
-      if comment is some(rest)
-          and rest.chars.any(c => c is '\r' | '\u{85}' | '\u{2028}' | '\u{2029}') {
-        refuse("the comment has a line break that isn't LF or CR LF")
+      // An editor or a terminal may show the rest as a line of its own, which would go unchecked.
+      if comment is some(rest) and rest.chars.any(may_break_line) {
+        refuse("the comment has a control character, or a line break that isn't LF or CR LF")
       }
 
       // Names are printed in reports, so they mustn't be able to control a terminal.
@@ -34,6 +33,10 @@ pub fn each_line(text: Str, handle: fn(Int, [Str]) fails Invalid) {
       if not words.is_empty() { handle(index + 1, words) }
     })
   }
+}
+
+fn may_break_line(c: Char) -> Bool {
+  c != '\t' and unicode.category(c) is :control | :line_separator | :paragraph_separator
 }
 
 // Splits a word such as `from=srgb`. The value is none if there's no equals sign.
@@ -62,6 +65,10 @@ test "a control character is refused" {
 test "a stray line break can't hide a line in a comment" {
   line_break = each("\r", "\u{b}", "\u{c}", "\u{1e}", "\u{85}", "\u{2028}", "\u{2029}", "\u{1b}E")
   expect each_line("a\n# note{line_break}b", (_, _) => {}) fails InputError { line: some(2), .. }
+}
+
+test "a comment may have a tab, or be in any script" {
+  expect each_line("a # \tcafé \u{200f}שלום", (_, _) => {}) succeeds
 }
 
 expect split_pair("from=srgb") == ("from", some("srgb"))
