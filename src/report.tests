@@ -2,6 +2,7 @@ import ./drafts { Custom, Draft, Rule, Source, Space }
 import ./model
 import ./operations
 import ./rendering
+import ./syntax
 import ./wiring
 
 const common: Str = embed "../examples/common.table"
@@ -341,6 +342,21 @@ test "a damaged graph or table is checked or refused, and never crashes" (
   graph = shot.parse(graph_text, parsed) catch _ { return }
   wired = wiring.wire(graph, parsed) catch _ { return }
   expect write("g", graph, wired).text.contains("Checked ")
+}
+
+test "a frame pattern in a file's name doesn't hide the rest of its node" {
+  sequence = """
+    operation Sequence
+      settings file highlights=intact
+      produces rgba encoding=linear alpha=opaque highlights=$highlights
+    """
+
+  graph_text = """
+    plate = Sequence file=plate.####.exr highlights=clipped
+    out = Write in=plate encoding=linear
+    """
+
+  expect report_on(graph_text, "{common}{sequence}") fails syntax.InputError { line: some(1), .. }
 }
 
 const fixed: Str = embed "../examples/fixed.graph"
