@@ -67,6 +67,18 @@ test "a stray line break can't hide a line in a comment" {
   expect each_line("a\n# note{line_break}b", (_, _) => {}) fails InputError { line: some(2), .. }
 }
 
+test "no character that's part of a word can hide the words after it" {
+  ending = each("", "b")
+  for code in 0..0x10000 {
+    c = Char.of(u32(code)) else continue
+    if c.is_space() { continue }
+
+    var seen = List<Text>()
+    each_line("a{c}{ending} last", (_, words) => seen.push(words.join(" "))) catch _ { continue }
+    expect seen == ["a{c}{ending} last"]
+  }
+}
+
 test "a comment may have a tab, or be in any script" {
   expect each_line("a # \tcafé \u{200f}שלום", (_, _) => {}) succeeds
 }
