@@ -31,7 +31,8 @@ there are some, 2 if a file can't be read or understood, and 3 if the report can
 closed pipe, as with `| head`, ends it with 141.
 
 ## The graph
-Each line is a node, and they may come in any order. `#` starts a comment, in either file.
+Each line is a node, and they may come in any order. In either file, `#` starts a comment. It has
+to begin a line or follow a space, so a value such as `plate.####.exr` is refused.
 
     plate = Read encoding=logc alpha=opaque
     lin   = Colorspace in=plate from=logc to=linear

@@ -29,6 +29,11 @@ pub fn each_line(text: Str, handle: fn(Int, [Str]) fails Invalid) {
         refuse("the line has a control character")
       }
 
+      // A value such as plate.####.exr would otherwise hide the rest of its line.
+      if comment is not none and content.chars.last() is some(before) and not before.is_space() {
+        refuse("`#` can't be part of a word, and needs a space before it to start a comment")
+      }
+
       words = unicode.words(content).list()
       if not words.is_empty() { handle(index + 1, words) }
     })
