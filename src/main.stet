@@ -67,6 +67,8 @@ fn check(options: Options) -> Report {
 }
 
 fn main() -> u8 {
+  // A valid command line is always checked, and that decides the exit code.
+  claim cli.read<Options> failed _ or any cli.read<Options> returned given { run(given) called }
   claim every run(_) returned code { result == code }
 
   options = cli.read<Options>("colorcheck") catch e { return cli.report(e) }
