@@ -6,6 +6,22 @@
 - **What does a disabled source pass through?** It has no main input. It gives no image, and that's
   reported if a delivered output depends on it.
 - **Is a shot with no delivered output clean?** Nothing would have been checked, so it's refused.
+- **Is color still opaque once its channel `a` has changed?** It stays so until an operation produces
+  another alpha state. So an opaque plate that's faded by `Grade channels=a` passes an `Over` with no
+  `Premult`, as does one whose `a` is replaced by an operation with no `produces rgb alpha=` line.
+  Calling it straight would catch those, but would fault a grade that leaves `a` at 1.
+- **Is opaque color still opaque after `Premult` or `Unpremult`?** It takes the state that the table
+  says they produce. So a `Grade` after a needless `Premult` is reported, though its pixels are right.
+- **Should a table be refused for a line that can have no effect?** It's accepted, and a shot can then
+  pass unchecked. `expects mask.a` does nothing beside `uses mask for rgb`, which reads only
+  `mask.rgb`. And after `mixes rgb from B A`, a second `mixes rgb from B C` leaves A unread. Refusing
+  would catch such slips, but would also stop tables whose spare lines do no harm.
+- **Where does a state begin if it's copied from another channel?** Where that channel got it. So
+  after `Shuffle r=a`, red is "premultiplied since" the source, even one that says `alpha=opaque`.
+  The report could name the `Shuffle` too.
+- **Should layers be checked behind a first one whose encoding is unknown?** Their mix is unknown, so
+  an sRGB second layer of a `Dissolve` isn't reported at a linear `Write` until the first has an
+  encoding. The shot fails either way.
 
 ## Rules that must always hold
 1. Every mismatch that reaches a delivered output is reported, and no other mismatch is.
@@ -20,7 +36,6 @@
   order. Nodes are listed in the order of the graph's lines.
 - A conversion counts as repeated if its input isn't what it expects, and is already what it produces.
   Copying color into channel `a` never counts as multiplying it.
-- An `expects` line is checked only on the channels that the operation reads.
 - A mismatch is reported at every node whose expectation it breaks. Clipping is a problem only where
   something expects intact highlights, and then every clip on the way there is named.
 - After a mismatch, a node still produces what the table says. Layers that are combined take the
@@ -32,7 +47,6 @@
 - A new channel is unknown, straight and intact, apart from what its operation produces.
 - A stack has a mask if it `uses` a connected input that isn't one of its layers. The mask is never
   assumed to let all of the stack through, even if it comes from an opaque image.
-- Color stays opaque until an operation produces another alpha state, whatever happens to channel `a`.
 - Channel `a` meets any `alpha` expectation. If it's copied into color, it counts as premultiplied.
 - A node that delivers passes its main input on unchanged, so its own mismatches reach only itself.
 - A disabled node needs only its main input. Its other inputs reach nothing, it delivers nothing,
@@ -41,5 +55,6 @@
   A `mixes` or `stacks` line is skipped if none of its inputs is connected.
 - Lines end with LF or CR LF. Any other line break, and any control character but a tab, is refused,
   even in a comment.
-- Reading stops at the first mistake in a file. A loop is refused even if it runs through a disabled
-  node, and so is an operation with a second input that it never mixes, stacks or uses.
+- A refusal names one mistake, which may not be the earliest in its file.
+- A loop is refused even if it runs through a disabled node, and so is an operation with a second
+  input that no `mixes`, `stacks` or `uses` line names.

@@ -62,7 +62,7 @@ same channel of the main input, and keeps its state. Declare a name before you u
 | `operation Over` | The lines that follow describe this operation. |
 | `inputs B A mask?` | The first is the main input, and `?` marks an optional one. A source has none. |
 | `settings to channels=rgb` | What a node gives, with any defaults. `$to` can stand for any channels or value below. |
-| `expects in.rgb PROPERTY=VALUE...` | What these channels of an input have to be. |
+| `expects in.rgb PROPERTY=VALUE...` | What these channels of an input have to be. It's checked only on those that the operation passes on, mixes, stacks or uses. |
 | `produces rgb PROPERTY=VALUE...` | What these channels of the result become. |
 | `mixes rgb from B A` | The result combines these layers, which have to agree in encoding and alpha. `A` means the same channel of A, and `A.rg` means just those. With one layer, it's a copy. |
 | `stacks rgb from B A` | The same, but the result is opaque if any layer is, and not only if all are. If a mask steers it, only an opaque main input has that effect. |
@@ -76,7 +76,8 @@ same channel of the main input, and keeps its state. Declare a name before you u
 | `alpha` | `straight`, `premultiplied`, `opaque` or `any`. Opaque color meets them all. | `straight`, `premultiplied` or `opaque` |
 | `highlights` | `intact` or `any` | `clipped`, or `intact`, which doesn't clip and restores nothing |
 
-[NOTES.md](NOTES.md) has the finer rules.
+If your operation can make an opaque image transparent by changing channel `a`, say so with
+`produces rgb alpha=straight`, as `Keyer` does. [NOTES.md](NOTES.md) has the finer rules.
 
 ## What's proved and what's tested
 The checker reads the two files, and turns each node into one step for each channel. A step has
@@ -85,7 +86,7 @@ The checker reads the two files, and turns each node into one step for each chan
 **Proved, for any steps:**
 - A channel has the encoding that its step produces, or else its first layer's, and a new one is
   unknown. It has the alpha state that its step produces, or else that of the first layer that
-  decides its opacity, and a new one is straight. A guide changes neither.
+  decides its opacity, and a new one is straight. A guide's own state changes neither.
 - The step that's named as the beginning of such a state set it, and is on the channel's own branch.
   The channel has had that state ever since, and didn't have it just before. A remark on an encoding
   or an alpha state starts with that state and that step's node.
@@ -119,13 +120,17 @@ The proofs say nothing about a run that panics, runs out of memory or is ended b
   and a typo in every word of a clean graph and of the common table.
 - Turning the table's rules into steps, giving each node its inputs' images, and which channels an
   output delivers.
+- Which layers of a stack can make it opaque, given its mask. Shots of the common operations are
+  rendered, to see that no transparent image passes as opaque. That leaves out a grade that lowers
+  channel `a`, which the checker misses.
 - Which of a node's findings share a problem, the order of those problems, and their wording: the
   title, which remarks and channels are listed, the lists of clips and outputs, and the last line.
 
-For the last two, whole reports are compared with an independent model's, byte for byte. The graphs
-are generated, with their lines in any order, from every operation of the common table and from
-generated operations. Every pair of 18 sample table lines is tried too. A script checks a graph of
-100,000 nodes, which takes about half a second.
+For the last three, whole reports are compared with an independent model's, byte for byte. The
+graphs are generated, with their lines in any order, from every operation of the common table and
+from generated operations. Every pair of 18 sample table lines is tried too. A script checks a graph of
+100,000 nodes, which takes about half a second. Each output, and each node where highlights are
+lost, costs another pass over the graph, so one that large with thousands of them can take minutes.
 
 **Checked as it runs:** that a node comes after its inputs, and that a step reads only earlier
 steps. A bug there would end the run with a panic, and not with a wrong report.
