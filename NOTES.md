@@ -6,21 +6,23 @@
 - **What does a disabled source pass through?** It has no main input. It gives no image, and that's
   reported if a delivered output depends on it.
 - **Is a shot with no delivered output clean?** Nothing would have been checked, so it's refused.
-- **Is color still opaque once its channel `a` has changed?** It stays so until an operation produces
-  another alpha state. So an opaque plate that's faded by `Grade channels=a` passes an `Over` with no
-  `Premult`, as does one whose `a` is replaced by an operation with no `produces rgb alpha=` line.
-  Calling it straight would catch those, but would fault a grade that leaves `a` at 1.
+- **Is color still opaque once its channel `a` has changed?** It stays so until an operation
+  produces another alpha state. So an opaque plate that's faded by `Grade channels=a` passes an
+  `Over` with no `Premult`, as does one whose `a` is replaced by an operation with no
+  `produces rgb alpha=` line. Calling it straight would catch those, but would fault a grade that
+  leaves `a` at 1.
 - **Is opaque color still opaque after `Premult` or `Unpremult`?** It takes the state that the table
-  says they produce. So a `Grade` after a needless `Premult` is reported, though its pixels are right.
-- **Should a table be refused for a line that can have no effect?** It's accepted, and a shot can then
-  pass unchecked. `expects mask.a` does nothing beside `uses mask for rgb`, which reads only
-  `mask.rgb`. And after `mixes rgb from B A`, a second `mixes rgb from B C` leaves A unread. Refusing
-  would catch such slips, but would also stop tables whose spare lines do no harm.
+  says they produce. So a `Grade` after a needless `Premult` is reported, though its pixels are
+  right.
+- **Should a table be refused for a line that can have no effect?** It's accepted, and a shot can
+  then pass unchecked. `expects mask.a` does nothing beside `uses mask for rgb`, which reads only
+  `mask.rgb`. And after `mixes rgb from B A`, a second `mixes rgb from B C` leaves A unread.
+  Refusing would catch such slips, but would also stop tables whose spare lines do no harm.
 - **Where does a state begin if it's copied from another channel?** Where that channel got it. So
   after `Shuffle r=a`, red is "premultiplied since" the source, even one that says `alpha=opaque`.
   The report could name the `Shuffle` too.
-- **Should layers be checked behind a first one whose encoding is unknown?** Their mix is unknown, so
-  an sRGB second layer of a `Dissolve` isn't reported at a linear `Write` until the first has an
+- **Should layers be checked behind a first one whose encoding is unknown?** Their mix is unknown,
+  so an sRGB second layer of a `Dissolve` isn't reported at a linear `Write` until the first has an
   encoding. The shot fails either way.
 
 ## Rules that must always hold
@@ -34,8 +36,8 @@
 ## Other rules
 - A node has at most one problem each for unknown encodings, encoding, alpha and highlights, in that
   order. Nodes are listed in the order of the graph's lines.
-- A conversion counts as repeated if its input isn't what it expects, and is already what it produces.
-  Copying color into channel `a` never counts as multiplying it.
+- A conversion counts as repeated if its input isn't what it expects, and is already what it
+  produces. Copying color into channel `a` never counts as multiplying it.
 - A mismatch is reported at every node whose expectation it breaks. Clipping is a problem only where
   something expects intact highlights, and then every clip on the way there is named.
 - After a mismatch, a node still produces what the table says. Layers that are combined take the

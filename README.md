@@ -128,8 +128,8 @@ The proofs say nothing about a run that panics, runs out of memory or is ended b
 
 For the last three, whole reports are compared with an independent model's, byte for byte. The
 graphs are generated, with their lines in any order, from every operation of the common table and
-from generated operations. Every pair of 18 sample table lines is tried too. A script checks a graph of
-100,000 nodes, which takes about half a second. Each output, and each node where highlights are
+from generated operations. Every pair of 18 sample table lines is tried too. A script checks a graph
+of 100,000 nodes, which takes about half a second. Each output, and each node where highlights are
 lost, costs another pass over the graph, so one that large with thousands of them can take minutes.
 
 **Checked as it runs:** that a node comes after its inputs, and that a step reads only earlier
