@@ -34,6 +34,9 @@ pub fn trace_states(flow: Flow) -> List<State> {
     invariant every done in 0..id { keeps_encoding_start(flow.steps[done], done, states) }
     invariant every done in 0..id { keeps_alpha_start(flow.steps[done], done, states) }
 
+    // The prover can find this one by itself, but only after a long search.
+    invariant every done in 0..id { has_right_alpha(flow.steps[done], states[done], states) }
+
     states.push(State {
       encoding: encoding_after(step, states),
       alpha: alpha_after(step, states),
