@@ -133,6 +133,51 @@ test "a masked stack is opaque just if its main input is, wherever that's listed
   expect lines.is_empty() == is_opaque
 }
 
+test "a faded plate needs a Premult before it's laid over another" {
+  expect reported([
+    "plate = Read encoding=linear alpha=opaque",
+    "sky = Read encoding=linear alpha=opaque",
+    "half = Grade in=plate channels=a",
+    "comp = Over B=sky A=half",
+    "final = Write in=comp encoding=linear",
+  ])
+    == [
+      "g:4: wrong premultiplication at comp (Over)",
+      "  A.rgb is straight since half (line 3), but should be premultiplied",
+      "  reaches final (line 5)",
+    ]
+}
+
+test "a plate whose alpha is replaced is straight, unless its operation says what it is" {
+  expect reported(
+    [
+      "plate = Read encoding=linear alpha=opaque",
+      "roto = Read encoding=linear alpha=premultiplied",
+      "cut = SetMatte in=plate matte=roto",
+      "luma = RedToAlpha in=plate",
+      "solid = Fill in=plate",
+      "sum = Plus B=plate A=solid",
+      "one = Write in=cut encoding=linear",
+      "two = Write in=luma encoding=linear",
+      "three = Write in=sum encoding=linear",
+    ],
+    [
+      "operation SetMatte\ninputs in matte\nmixes a from matte",
+      "operation RedToAlpha\ninputs in\nmixes a from in.r",
+      "operation Fill\ninputs in\ncreates a\nproduces a encoding=linear\nproduces rgb alpha=opaque",
+      "operation Plus\ninputs B A\nmixes rgb from B A",
+    ],
+  )
+    == [
+      "g:7: wrong premultiplication at one (Write)",
+      "  in.rgb is straight since cut (line 3), but should be premultiplied",
+      "  reaches one (line 7)",
+      "g:8: wrong premultiplication at two (Write)",
+      "  in.rgb is straight since luma (line 4), but should be premultiplied",
+      "  reaches two (line 8)",
+    ]
+}
+
 test "a mismatch in a channel that's replaced or left out reaches nothing" {
   expect reported([
     "plate = Read encoding=linear alpha=opaque",
