@@ -42,6 +42,7 @@ data Recipe {
   space: Space? = none,
   multiplied: Multiplied? = none,
   clips: Bool = false,
+  fades: Bool = false,
 }
 
 fn place(node: Int) -> Text { "n{node} (line {node})" }
@@ -102,6 +103,7 @@ fn recipe(tool: Tool, band: Band, inputs: Inputs) -> Recipe {
       layers: [wanting(same, :linear, :straight)],
       guides: if is_masked { mask } else { [] },
       clips,
+      fades: true,
     }
     :saturation if is_color => Recipe {
       layers: colors.map(color => Use { ..color, space: :linear }),
@@ -310,7 +312,15 @@ fn missing(node: Int, band: Band) -> Pixels {
   Pixels { ..new_pixels(node, :opaque), mistakes: Set.of([mistake]) }
 }
 
-fn cook(node: Int, band: Band, made: Recipe) -> Pixels {
+// Whether a color still has the alpha that came with its own layers.
+fn has_own_alpha(color: Recipe, matte: Recipe) -> Bool {
+  own = Set.of(color.layers.map(layer => (layer.input, Band.a)))
+  given = Set.of(matte.layers.map(layer => (layer.input, layer.band)))
+  not matte.fades and not given.is_empty() and own.has_all(given)
+}
+
+// `matte` is the same node's recipe for channel a.
+fn cook(node: Int, band: Band, made: Recipe, matte: Recipe) -> Pixels {
   var pixels = made.layers.first()?.pixels else new_pixels(node, :straight)
   is_masked = not Set.of(made.layers.map(layer => layer.input))
     .has_all(Set.of(made.guides.map(guide => guide.input)))
@@ -332,6 +342,11 @@ fn cook(node: Int, band: Band, made: Recipe) -> Pixels {
       pixels.multiplied = :opaque
       pixels.multiplied_since = layer.pixels.multiplied_since
     }
+  }
+
+  if pixels.multiplied == :opaque and not has_own_alpha(made, matte) {
+    pixels.multiplied = :straight
+    pixels.multiplied_since = node
   }
 
   if made.space is some(space) and space != pixels.space {
@@ -382,7 +397,7 @@ fn all_mistakes(drafts: [Draft]) -> Map<Mistake, Set<Int>> {
     image = Band.all.map(band => if draft.is_disabled() {
       missing(node, band)
     } else {
-      cook(node, band, recipe(draft.tool, band, inputs))
+      cook(node, band, recipe(draft.tool, band, inputs), recipe(draft.tool, :a, inputs))
     })
 
     for band in Band.all {

@@ -2,8 +2,8 @@
 import ./drafts { Draft, input_of }
 
 // Returns how much light gets through each node's image, which is one minus its alpha. A
-// transparent source and a new matte let half through. There's no telling what a user's own
-// operation does to a pixel.
+// transparent source, a new matte and a grade of alpha let half through. There's no telling what a
+// user's own operation does to a pixel.
 pub fn transparencies(drafts: [Draft]) -> List<F64> {
   require drafts.all(draft => draft.tool is not :custom(_))
 
@@ -19,7 +19,10 @@ pub fn transparencies(drafts: [Draft]) -> List<F64> {
       :copy_alpha(band) => if band == :a { side } else { 0.5 }
       :over(is_masked) => blend(main * side, main, if is_masked { mask } else { 0.0 })
       :dissolve => blend(main, side, 0.5)
-      else => main  // A grade of channel a is taken to be a gamma, which leaves 1 alone.
+      :grade(bands, is_masked, _) if bands.has(:a) => {
+        blend(blend(main, 1.0, 0.5), main, if is_masked { mask } else { 0.0 })
+      }
+      else => main
     })
   }
 

@@ -1,4 +1,4 @@
-import ./drafts { Custom, Draft, Rule, Source, Space }
+import ./drafts { Custom, Draft, Multiplied, Rule, Source, Space }
 import ./model
 import ./operations
 import ./rendering
@@ -361,6 +361,43 @@ test "matches a plain model, for any two lines of an operation" {
       Draft { tool: :source(:logc, :opaque, true) },
       Draft { tool: own_operation(rules, is_masked: each(true, false)), main: 3, side: 2, mask: 1 },
       Draft { tool: :write(:srgb, :straight, :rgba, true) },
+    ],
+    :linear,
+    0,
+  )
+}
+
+const side_red = Source { input: :side, bands: :written(:r) }
+const side_alpha = Source { input: :side, bands: :written(:a) }
+
+// Lines that bear on whether color comes out opaque.
+const opacity_rules: List<Rule> = [
+  :combines(:written(:a), side_input, [], false),
+  :combines(:written(:a), main_input, [mask_input], false),
+  :combines(:written(:a), mask_input, [], false),
+  :combines(:written(:ga), side_red, [], false),
+  :combines(:written(:r), side_input, [], false),
+  :combines(:written(:rgb), main_input, [side_input], false),
+  :combines(:setting, main_input, [side_input], true),
+  :creates(:written(:a)),
+  :uses(side_alpha, :setting),
+  :produces_multiplied(:written(:r), :written(:opaque)),
+  :produces_multiplied(:setting, :written(:premultiplied)),
+]
+
+// The last output wants opaque color, so it names each channel that isn't, and since when.
+test "matches a plain model, for any two lines that bear on opacity" {
+  set_time_limit(120s)
+  (main, side) =
+    each((Multiplied.opaque, Multiplied.opaque), (:opaque, :straight), (:straight, :opaque))
+  rules: List<Rule> = [each(opacity_rules), each(opacity_rules)]
+  expect_model_report(
+    :linear,
+    [
+      Draft { tool: :source(:linear, main, false) },
+      Draft { tool: :source(:linear, side, false) },
+      Draft { tool: own_operation(rules, is_masked: each(true, false)), main: 2, side: 1, mask: 3 },
+      Draft { tool: :write(:linear, :opaque, :rgb, true) },
     ],
     :linear,
     0,
