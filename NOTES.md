@@ -6,11 +6,6 @@
 - **What does a disabled source pass through?** It has no main input. It gives no image, and that's
   reported if a delivered output depends on it.
 - **Is a shot with no delivered output clean?** Nothing would have been checked, so it's refused.
-- **Is color still opaque once its channel `a` has changed?** It stays so until an operation
-  produces another alpha state. So an opaque plate that's faded by `Grade channels=a` passes an
-  `Over` with no `Premult`, as does one whose `a` is replaced by an operation with no
-  `produces rgb alpha=` line. Calling it straight would catch those, but would fault a grade that
-  leaves `a` at 1.
 - **Is opaque color still opaque after `Premult` or `Unpremult`?** It takes the state that the table
   says they produce. So a `Grade` after a needless `Premult` is reported, though its pixels are
   right.
@@ -32,6 +27,8 @@
 4. Once highlights are clipped, no later conversion counts as restoring them.
 5. An unknown encoding is reported once, at its source, and never passes as correct in silence.
 6. A graph or a table that can't be understood is refused, and is never called clean.
+7. Color never stays opaque through a node that gives it new alpha, unless that node's operation
+   produces `alpha=opaque`.
 
 ## Other rules
 - A node has at most one problem each for unknown encodings, encoding, alpha and highlights, in that
@@ -50,7 +47,8 @@
 - A stack has a mask if it `uses` a connected input that isn't one of its layers. The mask is never
   assumed to let all of the stack through, even if it comes from an opaque image.
 - Channel `a` meets any `alpha` expectation. If it's copied into color, it counts as premultiplied.
-- A node that delivers passes its main input on unchanged, so its own mismatches reach only itself.
+- A node that delivers passes its main input on unchanged, so its own mismatches reach only itself,
+  and any new alpha is only in the copy that it delivers.
 - A disabled node needs only its main input. Its other inputs reach nothing, it delivers nothing,
   and the values of its settings aren't checked.
 - If two lines of an operation set the same thing, the later one wins, but nothing undoes `clipped`.

@@ -67,6 +67,7 @@ same channel of the main input, and keeps its state. Declare a name before you u
 | `mixes rgb from B A` | The result combines these layers, which have to agree in encoding and alpha. `A` means the same channel of A, and `A.rg` means just those. With one layer, it's a copy. |
 | `stacks rgb from B A` | The same, but the result is opaque if any layer is, and not only if all are. If a mask steers it, only an opaque main input has that effect. |
 | `creates a` | These channels are new, and keep nothing of the input's state. |
+| `fades a` | The operation may lower these channels. Only `a` matters. |
 | `uses mask.a for rgb` | The input steers these channels. Its mismatches reach them, but its state doesn't. |
 | `delivers rgba` | These channels are a delivered output. |
 
@@ -76,8 +77,13 @@ same channel of the main input, and keeps its state. Declare a name before you u
 | `alpha` | `straight`, `premultiplied`, `opaque` or `any`. Opaque color meets them all. | `straight`, `premultiplied` or `opaque` |
 | `highlights` | `intact` or `any` | `clipped`, or `intact`, which doesn't clip and restores nothing |
 
-If your operation can make an opaque image transparent by changing channel `a`, say so with
-`produces rgb alpha=straight`, as `Keyer` does. [NOTES.md](NOTES.md) has the finer rules.
+A node gives a color channel *new alpha* if it fades `a`, if it creates `a`, or if any layer of its
+`a` is something other than channel `a` of an input among that color's own layers. Inputs that it
+only `uses` don't count. Color that would have come out opaque is then straight, since that node,
+unless the operation `produces` an alpha state for it. Color that wasn't opaque is unaffected.
+
+**A change to `a` that the table doesn't show is missed.** So if your operation can lower `a`, say
+so with `fades`, as `Grade` does. [NOTES.md](NOTES.md) has the finer rules.
 
 ## What's proved and what's tested
 The checker reads the two files, and turns each node into one step for each channel. A step has
@@ -87,6 +93,8 @@ The checker reads the two files, and turns each node into one step for each chan
 - A channel has the encoding that its step produces, or else its first layer's, and a new one is
   unknown. It has the alpha state that its step produces, or else that of the first layer that
   decides its opacity, and a new one is straight. A guide's own state changes neither.
+- If a step has new alpha and produces no alpha state, color that would have been opaque is straight
+  instead. So color with new alpha is opaque only if its step produces `alpha=opaque`.
 - The step that's named as the beginning of such a state set it, and is on the channel's own branch.
   The channel has had that state ever since, and didn't have it just before. A remark on an encoding
   or an alpha state starts with that state and that step's node.
@@ -120,17 +128,17 @@ The proofs say nothing about a run that panics, runs out of memory or is ended b
   and a typo in every word of a clean graph and of the common table.
 - Turning the table's rules into steps, giving each node its inputs' images, and which channels an
   output delivers.
-- Which layers of a stack can make it opaque, given its mask. Shots of the common operations are
-  rendered, to see that no transparent image passes as opaque. That leaves out a grade that lowers
-  channel `a`, which the checker misses.
+- Which steps have new alpha, and which layers of a stack can make it opaque, given its mask. Shots
+  of the common operations are rendered, to see that no transparent image passes as opaque.
 - Which of a node's findings share a problem, the order of those problems, and their wording: the
   title, which remarks and channels are listed, the lists of clips and outputs, and the last line.
 
 For the last three, whole reports are compared with an independent model's, byte for byte. The
 graphs are generated, with their lines in any order, from every operation of the common table and
-from generated operations. Every pair of 18 sample table lines is tried too. A script checks a graph
-of 100,000 nodes, which takes about half a second. Each output, and each node where highlights are
-lost, costs another pass over the graph, so one that large with thousands of them can take minutes.
+from generated operations. Every pair of 18 sample table lines is tried too, and every pair from a
+list of those that bear on opacity. A script checks a graph of 100,000 nodes, which takes about half
+a second. Each output, and each node where highlights are lost, costs another pass over the graph,
+so one that large with thousands of them can take minutes.
 
 **Checked as it runs:** that a node comes after its inputs, and that a step reads only earlier
 steps. A bug there would end the run with a panic, and not with a wrong report.

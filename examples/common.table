@@ -44,6 +44,7 @@ operation Grade
   expects in.$channels encoding=linear alpha=straight
   expects mask.a encoding=linear
   produces $channels highlights=$highlights
+  fades $channels
 
 operation Saturation
   inputs in

@@ -58,6 +58,7 @@ pub type Rule =
   | produces_highlights(Word<Bands>, clips: Bool)
   | combines(Word<Bands>, Source, more: List<Source>, is_stack: Bool)
   | creates(Word<Bands>)
+  | fades(Word<Bands>)
   | uses(Source, Word<Bands>)
   | delivers(Word<Bands>)
 
@@ -217,6 +218,7 @@ fn rule_text(rule: Rule) -> Text {
       "{if is_stack { "stacks" } else { "mixes" }} {bands_text(bands)} from {sources}"
     }
     :creates(bands) => "creates {bands_text(bands)}"
+    :fades(bands) => "fades {bands_text(bands)}"
     :uses(source, bands) => "uses {source_text(source)} for {bands_text(bands)}"
     :delivers(bands) => "delivers {bands_text(bands)}"
   }

@@ -24,6 +24,8 @@ pub data Step {
   // The channels that only steer the step, such as a mask. Their state doesn't pass to the result.
   guides: List<Tap> = [],
   change: Change = Change {},
+  // Whether it's color whose node gives it an alpha other than the one that came with its layers.
+  has_new_alpha: Bool = false,
 }
 
 pub fn Step.any_tap(self, test: fn(Tap) -> Bool) -> Bool { @layers.any(test) or @guides.any(test) }

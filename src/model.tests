@@ -158,6 +158,7 @@ fn Custom.recipe(self, band: Band, inputs: Inputs) -> Recipe {
       }
       :produces_highlights(bands, true) if @covers(bands, band) => made.clips = true
       :creates(bands) if @covers(bands, band) => has_layers = true
+      :fades(bands) if @covers(bands, band) => made.fades = true
       :combines(bands, first, more, is_stack) if @covers(bands, band) and not has_layers => {
         made.layers = ([first] + more).flat_map(source => @uses_of(source, band, inputs))
         made.is_stack = is_stack

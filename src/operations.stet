@@ -19,6 +19,7 @@ pub type Action =
   | produces(List<Condition>)
   | combines(sources: List<Source>, is_stack: Bool)
   | creates
+  | fades
   | uses(Source)
   | delivers
 
@@ -124,6 +125,7 @@ fn Operation.parse_rule(self, words: [Str], encodings: Set<Text>) -> Rule {
       action: :combines(words[3..].map(word => @parse_source(word)), words[0] == "stacks"),
     }
     ["creates", channels] => Rule { channels: @parse_channels(channels), action: :creates }
+    ["fades", channels] => Rule { channels: @parse_channels(channels), action: :fades }
     ["uses", word, "for", channels] => Rule {
       channels: @parse_channels(channels),
       action: :uses(@parse_source(word)),
@@ -141,9 +143,10 @@ table usage(keyword: Str) -> Str {
   "mixes"    => "expected `mixes CHANNELS from INPUT...`"
   "stacks"   => "expected `stacks CHANNELS from INPUT...`"
   "creates"  => "expected `creates CHANNELS`"
+  "fades"    => "expected `fades CHANNELS`"
   "uses"     => "expected `uses INPUT for CHANNELS`"
   "delivers" => "expected `delivers CHANNELS`"
-  else       => "expected inputs, settings, expects, produces, mixes, stacks, creates, uses or delivers"
+  else       => "expected inputs, settings, expects, produces, mixes, stacks, creates, fades, uses or delivers"
 }
 
 fn Operation.parse_source(self, word: Str) -> Source {
@@ -214,6 +217,6 @@ fn Action.reads(self, input: Str) -> Bool {
   match self {
     :combines(sources, _) => sources.any(source => source.input == input)
     :uses(source) => source.input == input
-    :expects(_, _) | :produces(_) | :creates | :delivers => false
+    :expects(_, _) | :produces(_) | :creates | :fades | :delivers => false
   }
 }

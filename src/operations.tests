@@ -40,6 +40,9 @@ test "refuses a malformed line in an operation" {
   expect line_refusal("expects in alpha=straight") == "5: expected INPUT.CHANNELS, but found `in`"
   expect line_refusal("uses mask.a for rgb") == "5: no input named `mask` has been declared"
   expect line_refusal("creates $which") == "5: no setting named `which` has been declared"
+  expect line_refusal("fades") == "5: expected `fades CHANNELS`"
+  expect line_refusal("fades $tint")
+    == "5: expected channels, as some of the letters rgba, but found `red`"
   expect line_refusal("produces r linear") == "5: expected PROPERTY=VALUE, but found `linear`"
   expect line_refusal("produces r gamma=2")
     == "5: expected `encoding`, `alpha` or `highlights`, but found `gamma`"

@@ -148,6 +148,18 @@ test "a faded plate needs a Premult before it's laid over another" {
     ]
 }
 
+test "a plate is clean if it's multiplied after its fade, or if its alpha is left alone" {
+  expect reported([
+    "plate = Read encoding=linear alpha=opaque",
+    "half = Grade in=plate channels=rgba",
+    "ready = Premult in=half",
+    "warm = Grade in=plate",
+    "off = Grade in=warm channels=a disabled",
+    "comp = Over B=off A=ready",
+    "final = Write in=comp encoding=linear",
+  ]) == []
+}
+
 test "a plate whose alpha is replaced is straight, unless its operation says what it is" {
   expect reported(
     [
@@ -380,6 +392,8 @@ const opacity_rules: List<Rule> = [
   :combines(:written(:rgb), main_input, [side_input], false),
   :combines(:setting, main_input, [side_input], true),
   :creates(:written(:a)),
+  :fades(:setting),
+  :fades(:written(:rgb)),
   :uses(side_alpha, :setting),
   :produces_multiplied(:written(:r), :written(:opaque)),
   :produces_multiplied(:setting, :written(:premultiplied)),

@@ -16,6 +16,11 @@ pub fn trace_states(flow: Flow) -> List<State> {
   claim every id, step in flow.steps { has_right_encoding(step, result[id], result) }
   claim every id, step in flow.steps { has_right_alpha(step, result[id], result) }
 
+  // Color that's given new alpha is opaque only on its own step's word.
+  claim every id, step in flow.steps {
+    if step.has_new_alpha and result[id].alpha.value == :opaque { step.change.alpha == :opaque }
+  }
+
   // A channel is clipped just when its step clips or one of its layers was clipped already,
   // whatever else the step does.
   claim every id, step in flow.steps { keeps_clipping(step, result[id], result) }
@@ -116,7 +121,12 @@ fn alpha_after(step: Step, earlier: [State]) -> Traced<Alpha> {
     step.layers.first_where(layer => layer.covers and earlier[layer.from].alpha.value == :opaque)
   transparent = step.layers.first_where(layer => earlier[layer.from].alpha.value != :opaque)
   deciding = covering else transparent else first
-  changed(earlier[deciding.from].alpha, step.change.alpha, earlier.size)
+  arriving = earlier[deciding.from].alpha
+  if arriving.value == :opaque and step.has_new_alpha {
+    return changed(arriving, step.change.alpha else :straight, earlier.size)
+  }
+
+  changed(arriving, step.change.alpha, earlier.size)
 }
 
 // Producing the state that a channel already has doesn't move that state's beginning.
@@ -139,7 +149,9 @@ spec fn has_right_alpha(step: Step, state: State, states: [State]) -> Bool {
   found = state.alpha.value
   if step.change.alpha is some(produced) { return found == produced }
   if step.layers.is_empty() { return found == :straight }
-  alpha_giver(step, states) is some(giver) and found == states[giver].alpha.value
+  giver = alpha_giver(step, states) else return false
+  given = states[giver].alpha.value
+  found == if given == :opaque and step.has_new_alpha { :straight } else { given }
 }
 
 // A result is opaque if a layer that covers it is, or if all its layers are. Its alpha state comes
@@ -220,6 +232,6 @@ spec fn sets_encoding(step: Step, encoding: Encoding) -> Bool {
 spec fn sets_alpha(step: Step, alpha: Alpha) -> Bool {
   match step.change.alpha {
     some(produced) => alpha == produced
-    none => step.layers.is_empty() and alpha == :straight
+    none => (step.layers.is_empty() or step.has_new_alpha) and alpha == :straight
   }
 }

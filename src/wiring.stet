@@ -98,6 +98,7 @@ fn Wiring.steps(self) -> List<Step> {
     for edit step in steps { step.layers = @taps(source, step.channel, expectations) }
   }
 
+  var fades_alpha = false
   for rule in @operation.rules {
     for channel in @channels(rule.channels) {
       edit step = steps[Int(channel)]
@@ -116,6 +117,7 @@ fn Wiring.steps(self) -> List<Step> {
           step.layers = layers.map(layer => Tap { ..layer, covers: is_stack })
         }
         :creates => step.layers = []
+        :fades => if channel == :a { fades_alpha = true }
         :uses(source) => step.guides.append(@taps(source, channel, expectations))
         :expects(_, _) | :delivers => {}
       }
@@ -126,9 +128,22 @@ fn Wiring.steps(self) -> List<Step> {
     for edit step in steps { uncover_if_masked(edit step, main.name) }
   }
 
+  matte = Int(Channel.a)
+  for position in 0..matte {
+    steps[position].has_new_alpha = fades_alpha or not @has_own_alpha(steps[position], steps[matte])
+  }
+
   // Alpha is the same as white that has been multiplied by it, should it be copied into color.
-  steps[Int(Channel.a)].change.alpha = :premultiplied
+  steps[matte].change.alpha = :premultiplied
   steps
+}
+
+// Whether the matte is made only from channel a of the inputs that the color is made from.
+fn Wiring.has_own_alpha(self, color: Step, matte: Step) -> Bool {
+  not matte.layers.is_empty() and matte.layers.all(layer => {
+    layer.from == @inputs[layer.input][Int(Channel.a)]
+      and color.layers.any(own => own.input == layer.input)
+  })
 }
 
 // An input that steers a stack without being in it is a mask. Where that holds the stack back, the
