@@ -60,3 +60,29 @@ test "refuses a misspelled value, even as a default" {
   expect line_refusal("expects in.r alpha=premult")
     == "5: expected `straight`, `premultiplied` or `opaque`, but found `premult`"
 }
+
+// The refusal of an operation that begins on line 2.
+fn operation_refusal(lines: [Str]) -> Text {
+  refusal("encodings linear\noperation Op\n{lines.join("\n")}")
+}
+
+test "refuses an expectation of channels that are never read" {
+  expect operation_refusal([
+    "inputs in mask",
+    "uses mask for rgb",
+    "expects mask.a encoding=linear",
+  ]) == "5: `Op` never passes on, mixes, stacks or uses these channels of its input `mask`"
+  expect operation_refusal(["inputs in", "expects in.a encoding=linear", "creates a"])
+    == "4: `Op` never passes on, mixes, stacks or uses these channels of its input `in`"
+}
+
+test "refuses an input whose lines are all overridden" {
+  expect operation_refusal(["inputs B A C", "mixes rgb from B A", "mixes rgb from B C"])
+    == "2: `Op` never reads its input `A`, since later lines override each one that names it"
+  expect operation_refusal([
+    "inputs B spill C",
+    "mixes rgb from B spill",
+    "mixes rg from B C",
+    "creates b",
+  ]) == "2: `Op` never reads its input `spill`, since later lines override each one that names it"
+}
