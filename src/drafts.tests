@@ -62,6 +62,16 @@ pub type Rule =
   | uses(Source, Word<Bands>)
   | delivers(Word<Bands>)
 
+// The input and the channels that an `expects` line is about.
+pub fn Rule.subject(self) -> (Input, Word<Bands>)? {
+  match self {
+    :expects_space(input, bands, _)
+      | :expects_multiplied(input, bands, _)
+      | :expects_highlights(input, bands, _) => (input, bands)
+    else => none
+  }
+}
+
 // The main input, unless it's a source, and each other input that's mixed, stacked or used.
 pub fn Custom.inputs(self) -> List<Input> {
   if @is_source { return [] }
@@ -182,13 +192,18 @@ pub fn table_text(drafts: [Draft]) -> Text {
   var text = ""
   for position, line in lines_of(drafts) {
     tool = drafts[position].tool
-    :custom(custom) = tool else continue
-    text.add("operation {operation_name(tool, line)}\n")
-    for input in custom.inputs() { text.add("  inputs {input}{only_if(input == :mask, "?")}\n") }
-    text.add("  settings space=srgb multiplied=straight bands=rgb\n")
-    for rule in custom.lines() { text.add("  {rule_text(rule)}\n") }
+    if tool is :custom(custom) { text.add(custom.table_text(operation_name(tool, line))) }
   }
 
+  text
+}
+
+// The operation's rules are its last lines.
+pub fn Custom.table_text(self, name: Str) -> Text {
+  var text = "operation {name}\n"
+  for input in @inputs() { text.add("  inputs {input}{only_if(input == :mask, "?")}\n") }
+  text.add("  settings space=srgb multiplied=straight bands=rgb\n")
+  for rule in @lines() { text.add("  {rule_text(rule)}\n") }
   text
 }
 

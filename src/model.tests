@@ -2,7 +2,7 @@
 // each output, this carries every mistake forward in the channels that it spoils. It never reads a
 // table, so it's also a second opinion on what the common table's operations do.
 import ./drafts {
-  Band, Bands, Custom, Draft, Input, Listed, Multiplied, Source, Space, Tool, Word, input_of,
+  Band, Bands, Custom, Draft, Input, Listed, Multiplied, Rule, Source, Space, Tool, Word, input_of,
   lines_of, operation_name,
 }
 
@@ -213,6 +213,58 @@ fn Custom.space_of(self, word: Word<Listed>) -> Space {
 
 fn Custom.multiplied_of(self, word: Word<Multiplied>) -> Multiplied {
   if word is :written(state) { state } else { @multiplied else :straight }
+}
+
+// Whether the operation may read any of these channels of the input, given the benefit of the
+// doubt.
+pub fn may_read(custom: Custom, input: Input, bands: Word<Bands>) -> Bool {
+  lines = custom.lines()
+  for made in Band.all {
+    if input == :main and may_cover(bands, made) and not overrides(lines, made) { return true }
+    for position, rule in lines {
+      sources: List<Source> = match rule {
+        :uses(source, steered) if may_cover(steered, made) => [source]
+        :combines(mixed, first, more, _)
+          if may_cover(mixed, made) and not overrides(lines[position + 1..], made) => [first] + more
+        else => []
+      }
+
+      for source in sources.filter(named => named.input == input) {
+        given = Band.all.filter(
+          band => source.bands.map(word => may_cover(word, band)) else (band == made)
+        )
+        if given.any(band => may_cover(bands, band)) { return true }
+      }
+    }
+  }
+
+  false
+}
+
+fn may_cover(word: Word<Bands>, band: Band) -> Bool {
+  if word is :written(bands) { bands.has(band) } else { true }
+}
+
+// Only the mask is optional.
+fn overrides(lines: [Rule], made: Band) -> Bool {
+  lines.any(rule => match rule {
+    :creates(:written(bands)) => bands.has(made)
+    :combines(:written(bands), first, more, _) =>
+      bands.has(made) and ([first] + more).any(source => source.input != :mask)
+    else => false
+  })
+}
+
+// Whether the operation's node, with its own settings, does read any of these channels of the
+// input.
+pub fn does_read(custom: Custom, input: Input, bands: Word<Bands>) -> Bool {
+  blank = List.filled(4, new_pixels(0, :opaque))
+  Band.all.any(band => {
+    made = custom.recipe(band, Inputs { main: blank, side: blank, mask: blank })
+    (made.layers + made.guides).any(
+      used => used.input == input.name and custom.covers(bands, used.band)
+    )
+  })
 }
 
 fn wanting(used: Use, space: Space?, multiplied: Multiplied) -> Use {

@@ -1,3 +1,6 @@
+import ./drafts { Bands, Custom, Word }
+import ./model
+
 const common: Str = embed "../examples/common.table"
 
 fn refusal(text: Str) -> Text {
@@ -85,4 +88,92 @@ test "refuses an input whose lines are all overridden" {
     "mixes rg from B C",
     "creates b",
   ]) == "2: `Op` never reads its input `spill`, since later lines override each one that names it"
+}
+
+// Something that a table may be refused for, and the line and the input that the refusal would
+// name.
+data Suspect { line: Int, input: drafts.Input, bands: Word<Bands> }
+
+fn expect_model_refusal(custom: Custom) {
+  text = "encodings linear srgb logc\n{custom.table_text("Op")}"
+  rules = custom.lines()
+  first_rule_line = text.lines().size - rules.size + 1
+  var suspects = custom.inputs()
+    .filter(input => input != :main)
+    .map(input => Suspect { line: 2, input, bands: :written(:rgba) })
+  for position, rule in rules {
+    (input, bands) = rule.subject() else continue
+    suspects.push(Suspect { line: first_rule_line + position, input, bands })
+  }
+
+  unread = suspects.filter(suspect => not model.may_read(custom, suspect.input, suspect.bands))
+  _ = parse(text) catch e {
+    blamed = unread.first_where(
+      suspect => e.line == suspect.line and e.message.contains("`{suspect.input}`")
+    ) else panic("wrongly refused: {e.message}")
+
+    // Whatever the rule says, no node could have read what's blamed.
+    for bands in Bands.all {
+      for is_masked in [true, false] {
+        expect not model.does_read(
+          Custom { ..custom, bands, is_masked },
+          blamed.input,
+          blamed.bands,
+        )
+      }
+    }
+
+    return
+  }
+
+  expect unread == []
+}
+
+test "a table is refused just if it has an expectation or an input that's never read" (
+  custom: Custom,
+) {
+  expect_model_refusal(custom)
+}
+
+const side_input = drafts.Source { input: :side, bands: none }
+const mask_input = drafts.Source { input: :mask, bands: none }
+
+// Lines that read an input, or override those that do, or only seem to.
+const reading_rules: List<drafts.Rule> = [
+  :combines(:written(:rgba), side_input, [], true),
+  :combines(:written(:rgb), mask_input, [], false),
+  :combines(
+    :written(:rgb),
+    mask_input,
+    [drafts.Source { input: :main, bands: :written(:a) }],
+    false,
+  ),
+  :combines(:written(:a), drafts.Source { input: :side, bands: :setting }, [], false),
+  :combines(:setting, side_input, [], false),
+  :creates(:written(:rgb)),
+  :creates(:written(:a)),
+  :creates(:setting),
+  :uses(mask_input, :written(:r)),
+  :uses(side_input, :setting),
+]
+
+// Drawn operations seldom have lines that override each other, so this tries every three.
+test "a table is refused just for what's never read, for any three lines and an expectation" {
+  set_time_limit(120s)
+  bands: Word<Bands> = each(:written(:r), :written(:a), :setting)
+  rules: List<drafts.Rule> = [
+    :expects_highlights(each(drafts.Input.all), bands, true),
+    each(reading_rules),
+    each(reading_rules),
+    each(reading_rules),
+  ]
+
+  expect_model_refusal(Custom {
+    is_source: false,
+    rules,
+    space: none,
+    multiplied: none,
+    bands: none,
+    is_masked: true,
+  })
 }
