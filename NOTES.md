@@ -9,10 +9,6 @@
 - **Is opaque color still opaque after `Premult` or `Unpremult`?** It takes the state that the table
   says they produce. So a `Grade` after a needless `Premult` is reported, though its pixels are
   right.
-- **Should a table be refused for a line that can have no effect?** It's accepted, and a shot can
-  then pass unchecked. `expects mask.a` does nothing beside `uses mask for rgb`, which reads only
-  `mask.rgb`. And after `mixes rgb from B A`, a second `mixes rgb from B C` leaves A unread.
-  Refusing would catch such slips, but would also stop tables whose spare lines do no harm.
 - **Where does a state begin if it's copied from another channel?** Where that channel got it. So
   after `Shuffle r=a`, red is "premultiplied since" the source, even one that says `alpha=opaque`.
   The report could name the `Shuffle` too.
@@ -29,6 +25,7 @@
 6. A graph or a table that can't be understood is refused, and is never called clean.
 7. Color never stays opaque through a node that gives it new alpha, unless that node's operation
    produces `alpha=opaque`.
+8. A table is never refused for an `expects` line or an input that some node could read.
 
 ## Other rules
 - A node has at most one problem each for unknown encodings, encoding, alpha and highlights, in that
@@ -56,5 +53,8 @@
 - Lines end with LF or CR LF. Any other line break, and any control character but a tab, is refused,
   even in a comment.
 - A refusal names one mistake, which may not be the earliest in its file.
-- A loop is refused even if it runs through a disabled node, and so is an operation with a second
-  input that no `mixes`, `stacks` or `uses` line names.
+- An input that's never read is refused at its operation's line, ahead of any `expects` line on it.
+  An `expects` line that can't apply is refused at its own line. Both refusals name the input.
+- Nothing is checked in the image that a disabled or delivering node hands on unchanged, so that
+  doesn't count as reading a channel.
+- A loop is refused even if it runs through a disabled node.

@@ -77,6 +77,17 @@ same channel of the main input, and keeps its state. Declare a name before you u
 | `alpha` | `straight`, `premultiplied`, `opaque` or `any`. Opaque color meets them all. | `straight`, `premultiplied` or `opaque` |
 | `highlights` | `intact` or `any` | `clipped`, or `intact`, which doesn't clip and restores nothing |
 
+A table is refused, whether or not the graph uses the operation, if:
+- an `expects` line names no channel that the operation can pass on, mix, stack or use from that
+  input.
+- an input other than the main one can never be read, because no `mixes`, `stacks` or `uses` line
+  names it, or because later `mixes`, `stacks` or `creates` lines override, on every channel, all
+  those that do.
+
+The table gets the benefit of the doubt. Channels given by a `$setting` may be any, whatever the
+default. A line overrides nothing if the channels that it makes are a `$setting`, or if its inputs
+are all optional.
+
 A node gives a color channel *new alpha* if it fades `a`, if it creates `a`, or if any layer of its
 `a` is something other than channel `a` of an input among that color's own layers. Inputs that it
 only `uses` don't count. Color that would have come out opaque is then straight, since that node,
@@ -125,7 +136,9 @@ The proofs say nothing about a run that panics, runs out of memory or is ended b
 
 **Only tested:**
 - Reading the files, and which ones are refused. There are examples of the refusals, damaged files,
-  and a typo in every word of a clean graph and of the common table.
+  and a typo in every word of a clean graph and of the common table. Refusals of what an operation
+  never reads are compared with a model's, for generated operations and for every three of ten
+  sample lines. What's refused is also tried on that operation's nodes, to see that none reads it.
 - Turning the table's rules into steps, giving each node its inputs' images, and which channels an
   output delivers.
 - Which steps have new alpha, and which layers of a stack can make it opaque, given its mask. Shots

@@ -72,6 +72,19 @@ test "input that can't be understood exits with 2, and names the file" with scen
   })
 }
 
+test "a line that checks nothing is refused, even if the shot doesn't use its operation"
+    with scenarios {
+  with_tool(() => {
+    write_file(
+      "spare",
+      "operation Cut\ninputs in\ncreates a\nexpects in.a highlights=intact\n{common}",
+    )
+    expect run_command("fixed spare") == refused(
+      "spare:4: `Cut` never passes on, mixes, stacks or uses these channels of its input `in`"
+    )
+  })
+}
+
 test "a shot that delivers nothing isn't called clean" with scenarios {
   graph = each("", "plate = Read alpha=opaque\nout = Write in=plate disabled")
   with_tool(() => {

@@ -255,6 +255,20 @@ fn overrides(lines: [Rule], made: Band) -> Bool {
   })
 }
 
+// Leaves out the lines that a table would be refused for, which should make no difference to a
+// node.
+pub fn without_unread(custom: Custom) -> Custom {
+  rules = custom.rules.filter(rule => if rule is :combines(_, first, more, _) {
+    ([first] + more).all(
+      source => source.input == :main or may_read(custom, source.input, :written(:rgba))
+    )
+  } else {
+    rule.subject().map(((input, bands)) => may_read(custom, input, bands)) else true
+  })
+
+  Custom { ..custom, rules }
+}
+
 // Whether the operation's node, with its own settings, does read any of these channels of the
 // input.
 pub fn does_read(custom: Custom, input: Input, bands: Word<Bands>) -> Bool {

@@ -1,5 +1,5 @@
 // The table of what each operation expects and produces.
-import ./color { Change, Expectation }
+import ./color { Change, Channel, Expectation }
 import ./syntax { InputError, refuse }
 import ./vocabulary { Property }
 
@@ -15,7 +15,7 @@ pub data Source { input: Text, channels: Value? }
 pub data Rule { channels: Value, action: Action }
 
 pub type Action =
-  | expects(input: Text, conditions: List<Condition>)
+  | expects(input: Text, conditions: List<Condition>, line: Int)
   | produces(List<Condition>)
   | combines(sources: List<Source>, is_stack: Bool)
   | creates
@@ -50,12 +50,14 @@ pub fn parse(text: Str) -> Table {
     ["encodings" | "operation", ..] => refuse("expected `encodings NAME...` or `operation NAME`")
     else => {
       name = current else refuse("expected `encodings NAME...` or `operation NAME`")
-      parsed.operations[name].add_line(words, parsed.encodings)
+      parsed.operations[name].add_line(line, words, parsed.encodings)
     }
   })
 
   for name, operation in parsed.operations {
-    syntax.at_line(operation.line, () => operation.check_inputs(name))
+    readable = operation.readable_channels()
+    syntax.at_line(operation.line, () => operation.check_inputs(name, readable))
+    operation.check_expectations(name, readable)
   }
 
   parsed
@@ -69,7 +71,7 @@ fn Table.add_encoding(edit self, name: Str) {
   @encodings.add(name)
 }
 
-fn Operation.add_line(edit self, words: [Str], encodings: Set<Text>) {
+fn Operation.add_line(edit self, line: Int, words: [Str], encodings: Set<Text>) {
   match words {
     ["inputs", _, ..] => for word in words[1..] { @add_input(word) }
     ["settings", _, ..] => for word in words[1..] {
@@ -78,7 +80,7 @@ fn Operation.add_line(edit self, words: [Str], encodings: Set<Text>) {
       @settings[name] = default
     }
     else => {
-      rule = @parse_rule(words, encodings)
+      rule = @parse_rule(line, words, encodings)
       @rules.push(rule)
     }
   }
@@ -100,7 +102,7 @@ fn Operation.check_new_name(self, name: Str) {
   if @has_input(name) or @settings.has(name) { refuse("`{name}` is declared twice") }
 }
 
-fn Operation.parse_rule(self, words: [Str], encodings: Set<Text>) -> Rule {
+fn Operation.parse_rule(self, line: Int, words: [Str], encodings: Set<Text>) -> Rule {
   match words {
     ["expects", word, _, ..] => {
       source = @parse_source(word)
@@ -110,7 +112,7 @@ fn Operation.parse_rule(self, words: [Str], encodings: Set<Text>) -> Rule {
         vocabulary.set_expected(edit trial, property, value, encodings)
       })
 
-      Rule { channels, action: :expects(source.input, conditions) }
+      Rule { channels, action: :expects(source.input, conditions, line) }
     }
     ["produces", channels, _, ..] => {
       conditions = @parse_conditions(words[2..], encodings, (property, value) => {
@@ -202,13 +204,31 @@ fn Operation.parse_value(self, word: Str, check: fn(Str) fails syntax.Invalid) -
   :setting(name)
 }
 
-fn Operation.check_inputs(self, name: Str) {
+fn Operation.check_inputs(self, name: Str, readable: InputChannels) {
   if @inputs.is_empty() and @delivers() { refuse("`{name}` has no input to deliver") }
 
   // Whatever was connected to an input that no rule reads would go unchecked.
   for position, input in @inputs {
-    if position > 0 and not @rules.any(rule => rule.action.reads(input.name)) {
+    if position == 0 or Channel.all.any(channel => readable.has((input.name, channel))) { continue }
+    if not @rules.any(rule => rule.action.reads(input.name)) {
       refuse("`{name}` never mixes, stacks or uses its input `{input.name}`")
+    }
+
+    refuse(
+      "`{name}` never reads its input `{input.name}`, since later lines override each one that names it"
+    )
+  }
+}
+
+// An expectation is checked only on the channels that are read.
+fn Operation.check_expectations(self, name: Str, readable: InputChannels) {
+  for rule in @rules {
+    :expects(input, _, line) = rule.action else continue
+    if not rule.channels.possible_channels().any(channel => readable.has((input, channel))) {
+      fail InputError {
+        line,
+        message: "`{name}` never passes on, mixes, stacks or uses these channels of its input `{input}`",
+      }
     }
   }
 }
@@ -217,6 +237,60 @@ fn Action.reads(self, input: Str) -> Bool {
   match self {
     :combines(sources, _) => sources.any(source => source.input == input)
     :uses(source) => source.input == input
-    :expects(_, _) | :produces(_) | :creates | :fades | :delivers => false
+    :expects(_, _, _) | :produces(_) | :creates | :fades | :delivers => false
   }
+}
+
+// Each is an input's name, and one of its channels.
+type InputChannels = Set<(Text, Channel)>
+
+// Has every channel that some node could pass on, mix, stack or use, whatever its settings and
+// whichever inputs it connects. Where there's doubt, a channel is included.
+fn Operation.readable_channels(self) -> InputChannels {
+  var readable: InputChannels = Set()
+  for made in Channel.all {
+    for source in @possible_sources(made) {
+      channels: List<Channel> = if source.channels is some(value) {
+        value.possible_channels()
+      } else {
+        [made]
+      }
+
+      for channel in channels { readable.add((source.input, channel)) }
+    }
+  }
+
+  readable
+}
+
+fn Operation.possible_sources(self, made: Channel) -> List<Source> {
+  var layers = @inputs.first_items(1).map(main => Source { input: main.name, channels: none })
+  var guides = List<Source>()
+  for rule in @rules {
+    if not rule.channels.possible_channels().has(made) { continue }
+    is_certain = rule.channels is :literal(_)
+    match rule.action {
+      :combines(sources, _) => {
+        if is_certain and sources.any(source => @needs_input(source.input)) { layers.clear() }
+        layers.extend(sources)
+      }
+      :creates => if is_certain { layers.clear() }
+      :uses(source) => guides.push(source)
+      :expects(_, _, _) | :produces(_) | :fades | :delivers => {}
+    }
+  }
+
+  layers + guides
+}
+
+fn Operation.needs_input(self, name: Str) -> Bool {
+  @inputs.any(input => input.name == name and not input.is_optional)
+}
+
+// A node may give a setting any channels, whatever its default.
+fn Value.possible_channels(self) -> List<Channel> {
+  Channel.all.filter(channel => match self {
+    :literal(letters) => letters.contains(channel.name)
+    :setting(_) => true
+  })
 }

@@ -190,6 +190,37 @@ test "a plate whose alpha is replaced is straight, unless its operation says wha
     ]
 }
 
+test "a line that a node may leave in force is accepted, and is checked" {
+  expect reported(
+    [
+      "plate = Read encoding=linear alpha=opaque",
+      "logo = Read encoding=srgb alpha=opaque",
+      "picked = Pick B=plate A=logo",
+      "final = Write in=picked encoding=linear",
+    ],
+    [
+      "operation Pick",
+      "inputs B A C?",
+      "mixes rgb from B A",
+      "mixes rgb from C",
+      "expects A.rgba encoding=linear",
+      "operation Patch",
+      "inputs B A mask",
+      "settings channels=rgb",
+      "mixes rgb from A",
+      "mixes $channels from B",
+      "uses mask for $channels",
+      "expects mask.a encoding=linear",
+    ],
+  )
+    == [
+      "g:3: layers differ in encoding at picked (Pick)",
+      "  B.rgb is linear since plate (line 1)",
+      "  A.rgb is srgb since logo (line 2), but should be linear",
+      "  reaches final (line 4)",
+    ]
+}
+
 test "a mismatch in a channel that's replaced or left out reaches nothing" {
   expect reported([
     "plate = Read encoding=linear alpha=opaque",
@@ -271,12 +302,19 @@ test "a disabled source is reported only if it's used" {
 }
 
 // Puts a source before the nodes and an output after them. The graph's lines come in any order.
+// Lines that a table is refused for are given only to the model.
 fn expect_model_report(first: Space, middle: [Draft], last: Space, height: u8) {
   nodes = [Draft { tool: :source(first, :premultiplied, false), height }]
     + middle
     + [Draft { tool: :write(last, :premultiplied, :rgba, true) }]
   expected = model.report(nodes)
-  found = report_on(drafts.graph_text(nodes), "{common}{drafts.table_text(nodes)}")
+  accepted = nodes.map(draft => if draft.tool is :custom(custom) {
+    Draft { ..draft, tool: :custom(model.without_unread(custom)) }
+  } else {
+    draft
+  })
+
+  found = report_on(drafts.graph_text(accepted), "{common}{drafts.table_text(accepted)}")
   expect found.text == expected.text
   expect (found.problem_count, found.note_count) == (expected.problem_count, expected.note_count)
 }

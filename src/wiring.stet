@@ -119,7 +119,7 @@ fn Wiring.steps(self) -> List<Step> {
         :creates => step.layers = []
         :fades => if channel == :a { fades_alpha = true }
         :uses(source) => step.guides.append(@taps(source, channel, expectations))
-        :expects(_, _) | :delivers => {}
+        :expects(_, _, _) | :delivers => {}
       }
     }
   }
@@ -161,7 +161,7 @@ type Expectations = Map<(Text, Channel), Expectation>
 fn Wiring.expectations(self) -> Expectations {
   var expectations: Expectations = Map()
   for rule in @operation.rules {
-    :expects(input, conditions) = rule.action else continue
+    :expects(input, conditions, _) = rule.action else continue
     for channel in @channels(rule.channels) {
       edit expects = expectations.get_or_insert((input, channel), Expectation {})
       for condition in conditions {
