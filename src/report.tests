@@ -190,6 +190,18 @@ test "a plate whose alpha is replaced is straight, unless its operation says wha
     ]
 }
 
+test "an Unpremult and a Premult around a grade are harmless on an opaque plate" {
+  expect reported([
+    "plate = Read encoding=linear alpha=opaque",
+    "divided = Unpremult in=plate",
+    "warm = Grade in=divided",
+    "ready = Premult in=warm",
+    "again = Premult in=ready",
+    "display = Colorspace in=again from=linear to=srgb",
+    "final = Write in=display encoding=srgb",
+  ]) == []
+}
+
 test "a line that a node may leave in force is accepted, and is checked" {
   expect reported(
     [
