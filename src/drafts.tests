@@ -113,6 +113,8 @@ pub type Switch = u8 where it <= 4
 
 pub fn Draft.is_disabled(self) -> Bool { @switch == 4 }
 
+pub fn Draft.disable(edit self) { @switch = 4 }
+
 pub fn input_of(position: Int, back: Back) -> Int { max(position - back, 0) }
 
 // Returns each draft's line. The node on line 3 is named n3, and every other line is blank.

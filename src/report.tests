@@ -350,20 +350,52 @@ test "matches a plain model, with operations that a user wrote" (
   expect_model_report(first, nodes, last, height)
 }
 
-// Opaque color meets every expectation, so a wrong "opaque" would hide all of its mismatches.
-test "an image that light gets through never passes as opaque" (middle: List<Draft>) {
-  nodes = [
+// A transparent source, an opaque one, and the drafts that are of common operations.
+fn common_shot(middle: [Draft]) -> List<Draft> {
+  [
     Draft { tool: :source(:linear, :premultiplied, false) },
     Draft { tool: :source(:linear, :opaque, false) },
   ] + middle.filter(draft => draft.tool is not :custom(_))
+}
+
+// The report on a shot in which each node also goes to an output that wants opaque color.
+fn probed(nodes: [Draft]) -> Text {
+  probes =
+    drafts.lines_of(nodes).map(line => "probe{line} = Write in=n{line} encoding=any alpha=opaque\n")
+  report_on("{drafts.graph_text(nodes)}\n{probes.join("")}", common).text
+}
+
+fn passes_as_opaque(probed_text: Str, line: Int) -> Bool {
+  not probed_text.contains("wrong premultiplication at probe{line} (Write)")
+}
+
+// Opaque color meets every expectation, so a wrong "opaque" would hide all of its mismatches.
+test "an image that light gets through never passes as opaque" (middle: List<Draft>) {
+  nodes = common_shot(middle)
   lines = drafts.lines_of(nodes)
-  probes = lines.map(line => "probe{line} = Write in=n{line} encoding=any alpha=opaque\n")
-  found = report_on("{drafts.graph_text(nodes)}\n{probes.join("")}", common)
+  found = probed(nodes)
   for position, transparency in rendering.transparencies(nodes) {
-    if transparency > 0.0 {
-      expect found.text.contains("wrong premultiplication at probe{lines[position]} (Write)")
+    if transparency > 0.0 { expect not passes_as_opaque(found, lines[position]) }
+  }
+}
+
+fn alpha_remarks(text: Str) -> List<Str> {
+  text.lines().filter(line => line.contains("straight") or line.contains("premultiplied"))
+}
+
+test "a Premult or an Unpremult on opaque color might as well be disabled" (middle: List<Draft>) {
+  nodes = common_shot(middle)
+  lines = drafts.lines_of(nodes)
+  found = probed(nodes)
+  var without = copy nodes
+  for position, draft in nodes {
+    if draft.tool is :premult | :unpremult
+        and passes_as_opaque(found, lines[drafts.input_of(position, draft.main)]) {
+      without[position].disable()
     }
   }
+
+  expect alpha_remarks(found) == alpha_remarks(probed(without))
 }
 
 fn own_operation(
