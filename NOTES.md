@@ -6,9 +6,6 @@
 - **What does a disabled source pass through?** It has no main input. It gives no image, and that's
   reported if a delivered output depends on it.
 - **Is a shot with no delivered output clean?** Nothing would have been checked, so it's refused.
-- **Is opaque color still opaque after `Premult` or `Unpremult`?** It takes the state that the table
-  says they produce. So a `Grade` after a needless `Premult` is reported, though its pixels are
-  right.
 - **Where does a state begin if it's copied from another channel?** Where that channel got it. So
   after `Shuffle r=a`, red is "premultiplied since" the source, even one that says `alpha=opaque`.
   The report could name the `Shuffle` too.
@@ -26,6 +23,7 @@
 7. Color never stays opaque through a node that gives it new alpha, unless that node's operation
    produces `alpha=opaque`.
 8. A table is never refused for an `expects` line or an input that some node could read.
+9. A `Premult` or an `Unpremult` on opaque color never causes a premultiplication problem.
 
 ## Other rules
 - A node has at most one problem each for unknown encodings, encoding, alpha and highlights, in that

@@ -68,6 +68,7 @@ same channel of the main input, and keeps its state. Declare a name before you u
 | `stacks rgb from B A` | The same, but the result is opaque if any layer is, and not only if all are. If a mask steers it, only an opaque main input has that effect. |
 | `creates a` | These channels are new, and keep nothing of the input's state. |
 | `fades a` | The operation may lower these channels. Only `a` matters. |
+| `keeps opaque` | Color that would have come out opaque, but for the `produces` lines, stays opaque, unless the node gives it new alpha. Without this line, producing another alpha state ends opacity. |
 | `uses mask.a for rgb` | The input steers these channels. Its mismatches reach them, but its state doesn't. |
 | `delivers rgba` | These channels are a delivered output. |
 
@@ -94,7 +95,8 @@ only `uses` don't count. Color that would have come out opaque is then straight,
 unless the operation `produces` an alpha state for it. Color that wasn't opaque is unaffected.
 
 **A change to `a` that the table doesn't show is missed.** So if your operation can lower `a`, say
-so with `fades`, as `Grade` does. [NOTES.md](NOTES.md) has the finer rules.
+so with `fades`, as `Grade` does. That line and `keeps opaque` may stand anywhere among an
+operation's rules. [NOTES.md](NOTES.md) has the finer rules.
 
 ## What's proved and what's tested
 The checker reads the two files, and turns each node into one step for each channel. A step has
@@ -104,8 +106,10 @@ The checker reads the two files, and turns each node into one step for each chan
 - A channel has the encoding that its step produces, or else its first layer's, and a new one is
   unknown. It has the alpha state that its step produces, or else that of the first layer that
   decides its opacity, and a new one is straight. A guide's own state changes neither.
-- If a step has new alpha and produces no alpha state, color that would have been opaque is straight
-  instead. So color with new alpha is opaque only if its step produces `alpha=opaque`.
+- There are two exceptions, where the layers would make color opaque. If the step has new alpha and
+  produces no alpha state, the color is straight. So color with new alpha is opaque only if its step
+  produces `alpha=opaque`. If the step keeps opaque color and has no new alpha, the color stays
+  opaque, whatever the step produces.
 - The step that's named as the beginning of such a state set it, and is on the channel's own branch.
   The channel has had that state ever since, and didn't have it just before. A remark on an encoding
   or an alpha state starts with that state and that step's node.
@@ -141,8 +145,10 @@ The proofs say nothing about a run that panics, runs out of memory or is ended b
   sample lines. What's refused is also tried on that operation's nodes, to see that none reads it.
 - Turning the table's rules into steps, giving each node its inputs' images, and which channels an
   output delivers.
-- Which steps have new alpha, and which layers of a stack can make it opaque, given its mask. Shots
-  of the common operations are rendered, to see that no transparent image passes as opaque.
+- Which steps have new alpha or keep opaque color, and which layers of a stack can make it opaque,
+  given its mask. Shots of the common operations are rendered, to see that no transparent image
+  passes as opaque. Disabling a `Premult` or an `Unpremult` on opaque color has to change nothing
+  that's reported of alpha.
 - Which of a node's findings share a problem, the order of those problems, and their wording: the
   title, which remarks and channels are listed, the lists of clips and outputs, and the last line.
 

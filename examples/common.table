@@ -28,6 +28,7 @@ operation Premult
   expects in.rgb alpha=straight
   expects in.a encoding=linear
   produces rgb alpha=premultiplied
+  keeps opaque
 
 operation Unpremult
   inputs in
@@ -35,6 +36,7 @@ operation Unpremult
   expects in.rgb alpha=premultiplied
   expects in.a encoding=linear
   produces rgb alpha=straight
+  keeps opaque
 
 # Say highlights=clipped if its white clamp is on.
 operation Grade

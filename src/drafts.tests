@@ -59,6 +59,7 @@ pub type Rule =
   | combines(Word<Bands>, Source, more: List<Source>, is_stack: Bool)
   | creates(Word<Bands>)
   | fades(Word<Bands>)
+  | keeps_opaque
   | uses(Source, Word<Bands>)
   | delivers(Word<Bands>)
 
@@ -236,6 +237,7 @@ fn rule_text(rule: Rule) -> Text {
     }
     :creates(bands) => "creates {bands_text(bands)}"
     :fades(bands) => "fades {bands_text(bands)}"
+    :keeps_opaque => "keeps opaque"
     :uses(source, bands) => "uses {source_text(source)} for {bands_text(bands)}"
     :delivers(bands) => "delivers {bands_text(bands)}"
   }

@@ -26,6 +26,8 @@ pub data Step {
   change: Change = Change {},
   // Whether it's color whose node gives it an alpha other than the one that came with its layers.
   has_new_alpha: Bool = false,
+  // Whether opaque color with no new alpha stays opaque, whatever alpha state the change has.
+  keeps_opaque: Bool = false,
 }
 
 pub fn Step.any_tap(self, test: fn(Tap) -> Bool) -> Bool { @layers.any(test) or @guides.any(test) }

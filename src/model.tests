@@ -43,6 +43,7 @@ data Recipe {
   multiplied: Multiplied? = none,
   clips: Bool = false,
   fades: Bool = false,
+  keeps_opaque: Bool = false,
 }
 
 fn place(node: Int) -> Text { "n{node} (line {node})" }
@@ -88,11 +89,13 @@ fn recipe(tool: Tool, band: Band, inputs: Inputs) -> Recipe {
       layers: [wanting(same, none, :straight)],
       guides: [own_alpha],
       multiplied: :premultiplied,
+      keeps_opaque: true,
     }
     :unpremult => Recipe {
       layers: [wanting(same, none, :premultiplied)],
       guides: [own_alpha],
       multiplied: :straight,
+      keeps_opaque: true,
     }
     :clamp(bands) => Recipe { layers: [same], clips: bands.has(band) }
     :blur => Recipe { layers: [wanting(same, :linear, :premultiplied)] }
@@ -159,6 +162,7 @@ fn Custom.recipe(self, band: Band, inputs: Inputs) -> Recipe {
       :produces_highlights(bands, true) if @covers(bands, band) => made.clips = true
       :creates(bands) if @covers(bands, band) => has_layers = true
       :fades(bands) if @covers(bands, band) => made.fades = true
+      :keeps_opaque if band != :a => made.keeps_opaque = true
       :combines(bands, first, more, is_stack) if @covers(bands, band) and not has_layers => {
         made.layers = ([first] + more).flat_map(source => @uses_of(source, band, inputs))
         made.is_stack = is_stack
@@ -422,7 +426,8 @@ fn cook(node: Int, band: Band, made: Recipe, matte: Recipe) -> Pixels {
   }
 
   multiplied = if band == :a { some(Multiplied.premultiplied) } else { made.multiplied }
-  if multiplied is some(state) and state != pixels.multiplied {
+  is_kept = made.keeps_opaque and pixels.multiplied == :opaque
+  if multiplied is some(state) and state != pixels.multiplied and not is_kept {
     pixels.multiplied = state
     pixels.multiplied_since = node
   }

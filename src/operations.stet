@@ -30,6 +30,7 @@ pub data Operation {
   inputs: List<Input> = [],            // The first is the main input.
   settings: Map<Text, Text?> = Map(),  // Each has its default, or none if a node has to give it.
   rules: List<Rule> = [],
+  keeps_opaque: Bool = false,
 }
 
 pub data Table { encodings: Set<Text> = Set(), operations: Map<Text, Operation> = Map() }
@@ -79,6 +80,7 @@ fn Operation.add_line(edit self, line: Int, words: [Str], encodings: Set<Text>) 
       @check_new_name(name)
       @settings[name] = default
     }
+    ["keeps", "opaque"] => @keeps_opaque = true
     else => {
       rule = @parse_rule(line, words, encodings)
       @rules.push(rule)
@@ -146,9 +148,10 @@ table usage(keyword: Str) -> Str {
   "stacks"   => "expected `stacks CHANNELS from INPUT...`"
   "creates"  => "expected `creates CHANNELS`"
   "fades"    => "expected `fades CHANNELS`"
+  "keeps"    => "expected `keeps opaque`"
   "uses"     => "expected `uses INPUT for CHANNELS`"
   "delivers" => "expected `delivers CHANNELS`"
-  else       => "expected inputs, settings, expects, produces, mixes, stacks, creates, fades, uses or delivers"
+  else       => "expected inputs, settings, expects, produces, mixes, stacks, creates, fades, keeps, uses or delivers"
 }
 
 fn Operation.parse_source(self, word: Str) -> Source {

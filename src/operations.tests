@@ -46,6 +46,8 @@ test "refuses a malformed line in an operation" {
   expect line_refusal("fades") == "5: expected `fades CHANNELS`"
   expect line_refusal("fades $tint")
     == "5: expected channels, as some of the letters rgba, but found `red`"
+  expect line_refusal(each("keeps", "keeps $to", "keeps straight", "keeps opaque rgb"))
+    == "5: expected `keeps opaque`"
   expect line_refusal("produces r linear") == "5: expected PROPERTY=VALUE, but found `linear`"
   expect line_refusal("produces r gamma=2")
     == "5: expected `encoding`, `alpha` or `highlights`, but found `gamma`"

@@ -202,6 +202,59 @@ test "an Unpremult and a Premult around a grade are harmless on an opaque plate"
   ]) == []
 }
 
+test "`produces` ends opacity if there's new alpha, or no `keeps opaque`" {
+  expect reported(
+    [
+      "plate = Read encoding=linear alpha=opaque",
+      "divided = Unpremult in=plate",
+      "ghost = Fade in=divided",
+      "old = OldPremult in=plate",
+      "first = Grade in=ghost",
+      "second = Grade in=old",
+      "comp = Over B=first A=second",
+      "final = Write in=comp encoding=linear",
+    ],
+    [
+      "operation Fade\ninputs in\nkeeps opaque\nfades a\nproduces rgb alpha=premultiplied",
+      "operation OldPremult\ninputs in\nproduces rgb alpha=premultiplied",
+    ],
+  )
+    == [
+      "g:5: wrong premultiplication at first (Grade)",
+      "  in.rgb is premultiplied since ghost (line 3), but should be straight",
+      "  reaches final (line 8)",
+      "g:6: wrong premultiplication at second (Grade)",
+      "  in.rgb is premultiplied since old (line 4), but should be straight",
+      "  reaches final (line 8)",
+    ]
+}
+
+test "`keeps opaque` doesn't keep a matte opaque, or hold back an encoding or a clip" {
+  expect reported(
+    [
+      "plate = Read encoding=linear alpha=opaque",
+      "luma = Luma in=plate",
+      "shown = Shuffle in=luma r=a",
+      "red = Write in=shown encoding=linear alpha=opaque channels=r",
+      "show = Display in=plate",
+      "out = Write in=show encoding=srgb alpha=opaque",
+    ],
+    [
+      "operation Luma\ninputs in\nkeeps opaque\nmixes a from in.r",
+      "operation Display\ninputs in\nkeeps opaque",
+      "produces rgb encoding=srgb alpha=straight highlights=clipped",
+    ],
+  )
+    == [
+      "g:4: wrong premultiplication at red (Write)",
+      "  in.r is premultiplied since luma (line 2), but should be opaque",
+      "  reaches red (line 4)",
+      "g:6: highlights lost at out (Write)",
+      "  in.rgb was clipped at show (line 5), but should be intact",
+      "  reaches out (line 6)",
+    ]
+}
+
 test "a line that a node may leave in force is accepted, and is checked" {
   expect reported(
     [
@@ -476,6 +529,7 @@ const opacity_rules: List<Rule> = [
   :creates(:written(:a)),
   :fades(:setting),
   :fades(:written(:rgb)),
+  :keeps_opaque,
   :uses(side_alpha, :setting),
   :produces_multiplied(:written(:r), :written(:opaque)),
   :produces_multiplied(:setting, :written(:premultiplied)),
@@ -486,7 +540,8 @@ test "matches a plain model, for any two lines that bear on opacity" {
   set_time_limit(120s)
   (main, side) =
     each((Multiplied.opaque, Multiplied.opaque), (:opaque, :straight), (:straight, :opaque))
-  rules: List<Rule> = [each(opacity_rules), each(opacity_rules)]
+  keeps: List<Rule> = each([], [:keeps_opaque])
+  rules = keeps + [each(opacity_rules), each(opacity_rules)]
   expect_model_report(
     :linear,
     [

@@ -21,6 +21,13 @@ pub fn trace_states(flow: Flow) -> List<State> {
     if step.has_new_alpha and result[id].alpha.value == :opaque { step.change.alpha == :opaque }
   }
 
+  // A step that keeps opaque color does, so long as it gives no new alpha.
+  claim every id, step in flow.steps {
+    if step.keeps_opaque and not step.has_new_alpha and has_only_opaque_layers(step, result) {
+      result[id].alpha.value == :opaque
+    }
+  }
+
   // A channel is clipped just when its step clips or one of its layers was clipped already,
   // whatever else the step does.
   claim every id, step in flow.steps { keeps_clipping(step, result[id], result) }
@@ -122,8 +129,12 @@ fn alpha_after(step: Step, earlier: [State]) -> Traced<Alpha> {
   transparent = step.layers.first_where(layer => earlier[layer.from].alpha.value != :opaque)
   deciding = covering else transparent else first
   arriving = earlier[deciding.from].alpha
-  if arriving.value == :opaque and step.has_new_alpha {
-    return changed(arriving, step.change.alpha else :straight, earlier.size)
+  if arriving.value == :opaque {
+    if step.has_new_alpha {
+      return changed(arriving, step.change.alpha else :straight, earlier.size)
+    }
+
+    if step.keeps_opaque { return arriving }
   }
 
   changed(arriving, step.change.alpha, earlier.size)
@@ -147,10 +158,11 @@ spec fn has_right_encoding(step: Step, state: State, states: [State]) -> Bool {
 
 spec fn has_right_alpha(step: Step, state: State, states: [State]) -> Bool {
   found = state.alpha.value
-  if step.change.alpha is some(produced) { return found == produced }
-  if step.layers.is_empty() { return found == :straight }
+  if step.layers.is_empty() { return found == (step.change.alpha else :straight) }
   giver = alpha_giver(step, states) else return false
   given = states[giver].alpha.value
+  if given == :opaque and step.keeps_opaque and not step.has_new_alpha { return found == :opaque }
+  if step.change.alpha is some(produced) { return found == produced }
   found == if given == :opaque and step.has_new_alpha { :straight } else { given }
 }
 
@@ -170,6 +182,12 @@ spec fn alpha_giver(step: Step, states: [State]) -> StepId? {
   step.layers.first_where(layer => {
     (states[layer.from].alpha.value == :opaque) == is_opaque and (layer.covers or not is_covered)
   })?.from
+}
+
+spec fn has_only_opaque_layers(step: Step, states: [State]) -> Bool {
+  not step.layers.is_empty() and every layer in step.layers {
+    layer.from < states.size and states[layer.from].alpha.value == :opaque
+  }
 }
 
 spec fn keeps_clipping(step: Step, state: State, states: [State]) -> Bool {

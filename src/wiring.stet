@@ -131,6 +131,7 @@ fn Wiring.steps(self) -> List<Step> {
   matte = Int(Channel.a)
   for position in 0..matte {
     steps[position].has_new_alpha = fades_alpha or not @has_own_alpha(steps[position], steps[matte])
+    steps[position].keeps_opaque = @operation.keeps_opaque
   }
 
   // Alpha is the same as white that has been multiplied by it, should it be copied into color.
