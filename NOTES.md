@@ -1,17 +1,10 @@
 # Notes
 
 ## Open questions about the spec
-- **Is an unknown encoding reported if it reaches no delivered output?** The spec limits only
-  mismatches to those that do. So it's printed, but as a note that doesn't fail the check.
-- **What does a disabled source pass through?** It has no main input. It gives no image, and that's
-  reported if a delivered output depends on it.
-- **Is a shot with no delivered output clean?** Nothing would have been checked, so it's refused.
-- **Where does a state begin if it's copied from another channel?** Where that channel got it. So
-  after `Shuffle r=a`, red is "premultiplied since" the source, even one that says `alpha=opaque`.
-  The report could name the `Shuffle` too.
-- **Should layers be checked behind a first one whose encoding is unknown?** Their mix is unknown,
-  so an sRGB second layer of a `Dissolve` isn't reported at a linear `Write` until the first has an
-  encoding. The shot fails either way.
+- **Should a stack be opaque if its `a` leaves out the opaque layer?** With `stacks rgb from B A`
+  and no line for `a`, an opaque A makes the color opaque, though `a` is B's and may be less than 1.
+  B is among the color's own layers, so that isn't new alpha, and a second `Premult` after it
+  passes. The common `Over` stacks `a` too, so only a user's own operation can do this.
 
 ## Rules that must always hold
 1. Every mismatch that reaches a delivered output is reported, and no other mismatch is.
@@ -26,6 +19,12 @@
 9. A `Premult` or an `Unpremult` on opaque color never causes a premultiplication problem.
 
 ## Other rules
+- An unknown encoding that reaches no delivered output is a note, which doesn't fail the check.
+- A disabled source gives no image, and is reported only if a delivered output depends on it.
+- A shot with no delivered output is refused.
+- A state that's copied from another channel began where that channel got it. So after
+  `Shuffle r=a`, the report names the source and not the `Shuffle`.
+- Layers that are mixed behind a first layer of unknown encoding are unknown too.
 - A node has at most one problem each for unknown encodings, encoding, alpha and highlights, in that
   order. Nodes are listed in the order of the graph's lines.
 - A conversion counts as repeated if its input isn't what it expects, and is already what it
