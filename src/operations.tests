@@ -79,6 +79,12 @@ test "refuses an expectation of channels that are never read" {
   ]) == "5: `Op` never passes on, mixes, stacks or uses these channels of its input `mask`"
   expect operation_refusal(["inputs in", "expects in.a encoding=linear", "creates a"])
     == "4: `Op` never passes on, mixes, stacks or uses these channels of its input `in`"
+  expect operation_refusal([
+    "inputs in side",
+    "settings to=rgb",
+    "expects side.ga alpha=any",
+    "uses side.r for $to",
+  ]) == "5: `Op` never passes on, mixes, stacks or uses these channels of its input `side`"
 }
 
 test "refuses an input whose lines are all overridden" {
