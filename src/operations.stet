@@ -213,7 +213,7 @@ fn Operation.check_inputs(self, name: Str, readable: InputChannels) {
   // Whatever was connected to an input that no rule reads would go unchecked.
   for position, input in @inputs {
     if position == 0 or Channel.all.any(channel => readable.has((input.name, channel))) { continue }
-    if not @rules.any(rule => rule.action.reads(input.name)) {
+    if not @rules.any(rule => rule.action.has_source(input.name)) {
       refuse("`{name}` never mixes, stacks or uses its input `{input.name}`")
     }
 
@@ -236,7 +236,7 @@ fn Operation.check_expectations(self, name: Str, readable: InputChannels) {
   }
 }
 
-fn Action.reads(self, input: Str) -> Bool {
+fn Action.has_source(self, input: Str) -> Bool {
   match self {
     :combines(sources, _) => sources.any(source => source.input == input)
     :uses(source) => source.input == input
@@ -266,6 +266,8 @@ fn Operation.readable_channels(self) -> InputChannels {
   readable
 }
 
+// The sources that may be in force for a channel of the result. A line overrides earlier layers
+// only if it does so for every node, and no line overrides `uses`.
 fn Operation.possible_sources(self, made: Channel) -> List<Source> {
   var layers = @inputs.first_items(1).map(main => Source { input: main.name, channels: none })
   var guides = List<Source>()
