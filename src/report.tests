@@ -202,6 +202,20 @@ test "an Unpremult and a Premult around a grade are harmless on an opaque plate"
   ]) == []
 }
 
+test "a Premult doesn't get a disabled source reported again for its alpha" {
+  expect reported([
+    "plate = Read encoding=linear alpha=opaque disabled",
+    "ready = {each("Premult", "Unpremult")} in=plate",
+    "shown = Shuffle in=ready g=a",
+    "out = Write in=shown encoding=linear alpha=straight",
+  ])
+    == [
+      "g:1: unknown encoding at plate (Read)",
+      "  rgba is missing, since a disabled source has no input to pass through",
+      "  reaches out (line 4)",
+    ]
+}
+
 test "`produces` ends opacity if there's new alpha, or no `keeps opaque`" {
   expect reported(
     [
