@@ -84,7 +84,7 @@ fn recipe(tool: Tool, band: Band, inputs: Inputs) -> Recipe {
       layers: [wanting(same, from, :straight)],
       space: to,
     }
-    :premult | :unpremult if not is_color => Recipe { layers: [own_alpha] }
+    :premult | :unpremult if not is_color => Recipe { layers: [own_alpha], keeps_opaque: true }
     :premult => Recipe {
       layers: [wanting(same, none, :straight)],
       guides: [own_alpha],
@@ -162,7 +162,7 @@ fn Custom.recipe(self, band: Band, inputs: Inputs) -> Recipe {
       :produces_highlights(bands, true) if @covers(bands, band) => made.clips = true
       :creates(bands) if @covers(bands, band) => has_layers = true
       :fades(bands) if @covers(bands, band) => made.fades = true
-      :keeps_opaque if band != :a => made.keeps_opaque = true
+      :keeps_opaque => made.keeps_opaque = true
       :combines(bands, first, more, is_stack) if @covers(bands, band) and not has_layers => {
         made.layers = ([first] + more).flat_map(source => @uses_of(source, band, inputs))
         made.is_stack = is_stack
@@ -426,6 +426,8 @@ fn cook(node: Int, band: Band, made: Recipe, matte: Recipe) -> Pixels {
   }
 
   multiplied = if band == :a { some(Multiplied.premultiplied) } else { made.multiplied }
+
+  // Channel a is opaque here only if it comes from a missing image's.
   is_kept = made.keeps_opaque and pixels.multiplied == :opaque
   if multiplied is some(state) and state != pixels.multiplied and not is_kept {
     pixels.multiplied = state

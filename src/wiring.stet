@@ -129,22 +129,29 @@ fn Wiring.steps(self) -> List<Step> {
   }
 
   matte = Int(Channel.a)
+  has_new_matte = fades_alpha or not @is_made_of_alpha(steps[matte])
   for position in 0..matte {
-    steps[position].has_new_alpha = fades_alpha or not @has_own_alpha(steps[position], steps[matte])
+    steps[position].has_new_alpha =
+      has_new_matte or not has_inputs_of(steps[position], steps[matte])
     steps[position].keeps_opaque = @operation.keeps_opaque
   }
 
-  // Alpha is the same as white that has been multiplied by it, should it be copied into color.
+  // Alpha is the same as white that has been multiplied by it, should it be copied into color. Only
+  // a missing image's counts as opaque, and that's kept along with its color.
   steps[matte].change.alpha = :premultiplied
+  steps[matte].keeps_opaque = @operation.keeps_opaque and not has_new_matte
   steps
 }
 
-// Whether the matte is made only from channel a of the inputs that the color is made from.
-fn Wiring.has_own_alpha(self, color: Step, matte: Step) -> Bool {
-  not matte.layers.is_empty() and matte.layers.all(layer => {
-    layer.from == @inputs[layer.input][Int(Channel.a)]
-      and color.layers.any(own => own.input == layer.input)
-  })
+// Whether the step has layers, and each is channel a of its input.
+fn Wiring.is_made_of_alpha(self, step: Step) -> Bool {
+  not step.layers.is_empty()
+    and step.layers.all(layer => layer.from == @inputs[layer.input][Int(Channel.a)])
+}
+
+// Whether each of the matte's layers comes from an input that's among the color's own layers.
+fn has_inputs_of(color: Step, matte: Step) -> Bool {
+  matte.layers.all(layer => color.layers.any(own => own.input == layer.input))
 }
 
 // An input that steers a stack without being in it is a mask. Where that holds the stack back, the
