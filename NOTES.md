@@ -1,10 +1,7 @@
 # Notes
 
 ## Open questions about the spec
-- **Should a stack be opaque if its `a` leaves out the opaque layer?** With `stacks rgb from B A`
-  and no line for `a`, an opaque A makes the color opaque, though `a` is B's and may be less than 1.
-  B is among the color's own layers, so that isn't new alpha, and a second `Premult` after it
-  passes. The common `Over` stacks `a` too, so only a user's own operation can do this.
+None.
 
 ## Rules that must always hold
 1. Every mismatch that reaches a delivered output is reported, and no other mismatch is.
@@ -17,6 +14,11 @@
    produces `alpha=opaque`.
 8. A table is never refused for an `expects` line or an input that some node could read.
 9. A `Premult` or an `Unpremult` on opaque color never causes a premultiplication problem.
+10. An accept line excuses only what it names. Any other clip or broken expectation that would fail
+    the shot without it still does, and so does an unknown encoding.
+11. Accept lines hide nothing: with or without them, the same mismatches are listed, with the same
+    remarks and outputs.
+12. A graph with no accept lines gets the answer that it got before there were any.
 
 ## Other rules
 - An unknown encoding that reaches no delivered output is a note, which doesn't fail the check.
@@ -41,6 +43,8 @@
 - A new channel is unknown, straight and intact, apart from what its operation produces.
 - A stack has a mask if it `uses` a connected input that isn't one of its layers. The mask is never
   assumed to let all of the stack through, even if it comes from an opaque image.
+- A stack that leaves out `a` is taken at its word. Its color is opaque if a layer is, even though
+  its `a` is the main input's.
 - Channel `a` meets any `alpha` expectation. If it's copied into color, it counts as premultiplied.
 - A node that delivers passes its main input on unchanged, so its own mismatches reach only itself,
   and any new alpha is only in the copy that it delivers.
@@ -56,3 +60,11 @@
 - Nothing is checked in the image that a disabled or delivering node hands on unchanged, so that
   doesn't count as reading a channel.
 - A loop is refused even if it runs through a disabled node.
+- A line whose first word is `accept` is an accept line, unless its second word is `=`.
+- An accept line may repeat an `at` or a `for`, but not its state or its `since`, even unchanged.
+- A reason starts after the first word `because`. Like the rest of a line, it can't have a `#`
+  inside a word.
+- A `for` list that names only disabled outputs allows none, so its line is stale.
+- A line that matches a problem isn't stale, even if that problem is only partly covered.
+- Layers that aren't covered have to agree within each channel of the result, and not from one
+  channel to the next. A channel that reaches no output doesn't count.
