@@ -96,7 +96,13 @@ unless the operation `produces` an alpha state for it. Color that wasn't opaque 
 
 **A change to `a` that the table doesn't show is missed.** So if your operation can lower `a`, say
 so with `fades`, as `Grade` does. That line and `keeps opaque` may stand anywhere among an
-operation's rules. [NOTES.md](NOTES.md) has the finer rules.
+operation's rules.
+
+**A stack that leaves out `a` is taken at its word.** With `stacks rgb from B A` and no line for
+`a`, an opaque A makes the color opaque, though `a` is B's and may be less than 1. A second `Premult`
+after it then passes. To avoid that, stack `a` too, as `Over` does.
+
+[NOTES.md](NOTES.md) has the finer rules.
 
 ## What's proved and what's tested
 The checker reads the two files, and turns each node into one step for each channel. A step has

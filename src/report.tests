@@ -133,6 +133,19 @@ test "a masked stack is opaque just if its main input is, wherever that's listed
   expect lines.is_empty() == is_opaque
 }
 
+test "a stack that leaves out its alpha is taken at its word" {
+  expect reported(
+    [
+      "ship = Read encoding=linear alpha=premultiplied",
+      "plate = Read encoding=linear alpha=opaque",
+      "comp = Paint B=ship A=plate",
+      "again = Premult in=comp",
+      "out = Write in=again encoding=linear",
+    ],
+    ["operation Paint", "inputs B A", "stacks rgb from B A"],
+  ) == []
+}
+
 test "a faded plate needs a Premult before it's laid over another" {
   expect reported([
     "plate = Read encoding=linear alpha=opaque",
