@@ -1,5 +1,6 @@
-// A shot's graph: one node to a line, in any order.
+// A shot's graph: one node or accept line to a line, in any order.
 import graph
+import ./accepts { Accept }
 import ./flow { NodeId }
 import ./operations { Operation, Table }
 import ./syntax { InputError, refuse }
@@ -13,8 +14,8 @@ pub data Node {
   settings: Map<Text, Text> = Map(),  // Only those that the node gives.
 }
 
-// `nodes` are in the file's order, and `order` has each of them after all of its inputs.
-pub data Shot { nodes: List<Node>, order: List<NodeId> }
+// `nodes` and `accepts` are in the file's order, and `order` has each node after all of its inputs.
+pub data Shot { nodes: List<Node>, order: List<NodeId>, accepts: List<Accept> }
 
 pub fn parse(text: Str, operations_table: Table) -> Shot {
   // The order leaves out no node, so none goes unchecked.
@@ -26,22 +27,42 @@ pub fn parse(text: Str, operations_table: Table) -> Shot {
   // An input may name a later line, so all the names are collected first.
   var ids = Map<Text, NodeId>()
   syntax.each_line(text, (_, words) => {
+    if accepts.is_accept_line(words) { return }
     [name, "=", _, ..] = words else refuse("expected `NAME = OPERATION KEY=VALUE...`")
     if name.has('=') { refuse("`{name}` can't be the name of a node") }
     if ids.has(name) { refuse("there's already a node named `{name}`") }
     ids[name] = ids.size
   })
 
-  var nodes = List<Node>()
+  var nodes = List<Node>(), accept_lines = List<Accept>()
   syntax.each_line(text, (line, words) => {
+    if accepts.is_accept_line(words) {
+      accept_lines.push(accepts.parse(line, words[1..], operations_table.encodings, ids))
+      return
+    }
+
     node = Node { name: words[0], line, operation: words[2] }
     operation = operations_table.operations.get(node.operation)
       else refuse("the table has no operation named `{node.operation}`")
     nodes.push(with_arguments(node, words[3..], operation, ids))
   })
 
+  for accept in accept_lines {
+    syntax.at_line(accept.line, () => check_outputs(accept, nodes, operations_table))
+  }
+
   order = inputs_first(nodes)
-  Shot { nodes, order }
+  Shot { nodes, order, accepts: accept_lines }
+}
+
+// An output may be named while it's disabled.
+fn check_outputs(accept: Accept, nodes: [Node], operations_table: Table) {
+  for id in accept.outputs {
+    node = nodes[id]
+    if not operations_table.operations[node.operation].delivers() {
+      refuse("`{node.name}` isn't an output, since `{node.operation}` doesn't deliver")
+    }
+  }
 }
 
 fn with_arguments(
