@@ -1,7 +1,8 @@
 // Gathers the findings for each node's channels into problems.
 import ./faults { Fault }
 import ./findings { Finding }
-import ./flow { Flow, NodeId }
+import ./flow { Flow, NodeId, StepId }
+import ./tracing { State }
 
 // All of a node's findings of one kind.
 pub data Problem { node: NodeId, kind: Int, findings: List<Finding> }
@@ -53,6 +54,27 @@ pub fn Problem.reaches(self) -> Set<NodeId> {
   var outputs = Set<NodeId>()
   for finding in @findings { outputs.extend(finding.reaches) }
   outputs
+}
+
+// For each channel that should have had its highlights, the nodes that clipped it.
+pub type Clips = Map<StepId, Set<NodeId>>
+
+// Each channel's search may cover the whole graph, so keep the answer if it's needed again.
+pub fn Problem.clips(self, flow: Flow, states: [State]) -> Clips {
+  proved require tracing.traces_clipping(flow, states)
+
+  var clips: Clips = Map()
+  for finding in @findings {
+    if finding.fault != :lost_highlights { continue }
+    step = flow.steps[finding.step]
+    for tap in step.layers + step.guides {
+      if not faults.misses_highlights(tap, states[tap.from]) { continue }
+      clips[tap.from] =
+        Set.of(tracing.clips_before(flow, states, tap.from).map(id => flow.steps[id].node))
+    }
+  }
+
+  clips
 }
 
 // A note is an unknown encoding that no delivered output depends on.

@@ -3,7 +3,7 @@ import ./color { Channel, Encoding }
 import ./faults { Fault }
 import ./findings { Finding }
 import ./flow { Flow, NodeId, Step, StepId, Tap }
-import ./problems { Problem }
+import ./problems { Clips, Problem }
 import ./shot { Shot }
 import ./tracing { State }
 
@@ -83,7 +83,7 @@ fn Reporter.problems(self) -> List<Problem> {
 }
 
 // Returns what there is to say about a problem, and the channels that each remark is true of.
-fn Reporter.remarks(self, problem: Problem) -> Map<Remark, Set<Channel>> {
+fn Reporter.remarks(self, problem: Problem, clips: Clips) -> Map<Remark, Set<Channel>> {
   var remarks = Map<Remark, Set<Channel>>()
   for finding in problem.findings {
     step = @flow.steps[finding.step]
@@ -94,7 +94,8 @@ fn Reporter.remarks(self, problem: Problem) -> Map<Remark, Set<Channel>> {
     }
 
     for position, tap in step.layers + step.guides {
-      text = @describe_tap(tap, finding.fault, is_layer: position < step.layers.size) else continue
+      is_layer = position < step.layers.size
+      text = @describe_tap(tap, finding.fault, is_layer, clips) else continue
       remarks.get_or_insert(Remark { input: tap.input, text }, Set())
         .add(@flow.steps[tap.from].channel)
     }
@@ -113,7 +114,7 @@ fn Reporter.describe_source(self, node: NodeId, encoding: Encoding) -> Text {
 }
 
 // Returns none if the tap has no part in the fault.
-fn Reporter.describe_tap(self, tap: Tap, fault: Fault, is_layer: Bool) -> Text? {
+fn Reporter.describe_tap(self, tap: Tap, fault: Fault, is_layer: Bool, clips: Clips) -> Text? {
   // A remark on an encoding or an alpha state gives that state, and the node where it began.
   spec arrived = @states[tap.from]
   claim if fault is :encoding(_) and result is some(text) {
@@ -145,8 +146,7 @@ fn Reporter.describe_tap(self, tap: Tap, fault: Fault, is_layer: Bool) -> Text? 
     }
     :lost_highlights => {
       if not faults.misses_highlights(tap, state) { return none }
-      clips = tracing.clips_before(@flow, @states, tap.from).map(id => @flow.steps[id].node)
-      "was clipped at {@places(Set.of(clips))}, but should be intact"
+      "was clipped at {@places(clips[tap.from])}, but should be intact"
     }
     :unknown_encoding => {
       expected = try faults.unknown_expected(tap, state)
@@ -160,7 +160,7 @@ fn Reporter.describe(self, file_name: Str, problem: Problem) -> Text {
   note = if problem.is_note() { "note: " } else { "" }
   var text =
     "{file_name}:{node.line}: {note}{title(problem.fault())} at {node.name} ({node.operation})\n"
-  for remark, channels in @remarks(problem) {
+  for remark, channels in @remarks(problem, problem.clips(@flow, @states)) {
     letters =
       Channel.all.filter(channel => channels.has(channel)).map(channel => channel.name).join("")
     subject = if remark.input is some(input) { "{input}.{letters}" } else { letters }
