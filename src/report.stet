@@ -1,13 +1,25 @@
 // Words a shot's problems for an artist.
 import ./color { Channel, Encoding }
+import ./complaints
 import ./faults { Fault }
 import ./findings { Finding }
 import ./flow { Flow, NodeId, Step, StepId, Tap }
+import ./matching { AcceptId, Matcher }
 import ./problems { Clips, Problem }
 import ./shot { Shot }
 import ./tracing { State }
 
-pub data Report { text: Text, problem_count: Size, note_count: Size }
+pub data Report { text: Text, problem_count: Size, accepted_count: Size, note_count: Size }
+
+// Only a problem fails the shot.
+table Standing | prefix: Str {
+  problem      | ""
+  accepted     | "accepted: "
+  note         | "note: "
+}
+
+// A paragraph of the report, about one of the graph's lines.
+data Block { line: Int, standing: Standing, text: Text }
 
 // Something to say about a channel of one of a node's inputs, or of its result if there's no input.
 type Remark { input: Text?, text: Text }
@@ -27,35 +39,93 @@ table title(fault: Fault) -> Str {
 }
 
 pub fn write(file_name: Str, shot: Shot, flow: Flow) -> Report {
-  // There's a problem just when a delivered output depends on a step that has a fault.
-  claim (result.problem_count > 0) == findings.has_delivered_fault(flow, tracing.trace_states(flow))
+  // With no accept lines, there's a problem just when a delivered output depends on a fault.
+  claim if shot.accepts.is_empty() {
+    (result.problem_count > 0) == findings.has_delivered_fault(flow, tracing.trace_states(flow))
+  }
 
-  // Each problem and each note is written once, in order, and is counted as what it is.
-  spec listed = Reporter(shot, flow).problems()
-  claim result.problem_count == listed.count(problem => not problem.is_note())
-  claim result.note_count == listed.count(problem => problem.is_note())
+  // Each block is written once, in order, and is counted as what it is.
+  spec listed = Reporter(shot, flow).blocks(file_name)
+  claim result.problem_count == listed.count(block => block.standing == :problem)
+  claim result.accepted_count == listed.count(block => block.standing == :accepted)
+  claim result.note_count == listed.count(block => block.standing == :note)
   claim result.text.bytes
-    == listed.flat_map(problem => Reporter(shot, flow).describe(file_name, problem).bytes)
-      + summary(flow.deliveries.size, result.problem_count, result.note_count).bytes
+    == listed.flat_map(block => block.text.bytes)
+      + summary(
+        flow.deliveries.size, result.problem_count, result.accepted_count, result.note_count,
+      ).bytes
 
-  reporter = Reporter(shot, flow)
-  shown = reporter.problems()
-  note_count = shown.count(problem => problem.is_note())
-  problem_count = shown.count(problem => not problem.is_note())
+  blocks = Reporter(shot, flow).blocks(file_name)
+  problem_count = blocks.count(block => block.standing == :problem)
+  accepted_count = blocks.count(block => block.standing == :accepted)
+  note_count = blocks.count(block => block.standing == :note)
   var text = ""
-  for problem in shown { text.add(reporter.describe(file_name, problem)) }
-  text.add(summary(flow.deliveries.size, problem_count, note_count))
-  Report { text, problem_count, note_count }
+  for block in blocks { text.add(block.text) }
+  text.add(summary(flow.deliveries.size, problem_count, accepted_count, note_count))
+  Report { text, problem_count, accepted_count, note_count }
 }
 
-fn summary(output_count: Int, problem_count: Int, note_count: Int) -> Text {
+fn summary(output_count: Int, problem_count: Int, accepted_count: Int, note_count: Int) -> Text {
   outputs = output_count.with_noun("delivered output", "delivered outputs")
+  accepted = if accepted_count == 0 { "" } else { ", {accepted_count} accepted" }
   notes = if note_count == 0 { "" } else { ", {note_count.with_noun("note", "notes")}" }
-  "Checked {outputs}: {problem_count.with_noun("problem", "problems")}{notes}.\n"
+  "Checked {outputs}: {problem_count.with_noun("problem", "problems")}{accepted}{notes}.\n"
 }
 
 fn Reporter.new(shot: Shot, flow: Flow) -> Reporter {
   Reporter { shot, flow, states: tracing.trace_states(flow) }
+}
+
+// Returns a block for each problem, note and stale accept line, in the order of the graph's lines.
+fn Reporter.blocks(self, file_name: Str) -> List<Block> {
+  var matcher = Matcher(@shot.accepts), blocks = List<Block>()
+  for problem in @problems() {
+    clips = problem.clips(@flow, @states)
+    var reasons: List<AcceptId>? = none
+    if not @shot.accepts.is_empty()
+        and complaints.of(problem, clips, @flow, @states) is some(complaint) {
+      reasons = matcher.judge(complaint)
+    }
+
+    blocks.push(@problem_block(file_name, problem, clips, reasons))
+  }
+
+  blocks.append(matcher.stale_lines().map(id => stale_block(file_name, @shot.accepts[id].line)))
+  blocks.sort_by(block => block.line)
+  blocks
+}
+
+// `reasons` has the accept lines that match the problem, if they accept it.
+fn Reporter.problem_block(
+  self,
+  file_name: Str,
+  problem: Problem,
+  clips: Clips,
+  reasons: List<AcceptId>?,
+) -> Block {
+  standing: Standing = if problem.is_note() {
+    :note
+  } else if reasons is none {
+    :problem
+  } else {
+    :accepted
+  }
+
+  line = @shot.nodes[problem.node].line
+  var text = "{file_name}:{line}: {standing.prefix}{@describe(problem, clips)}"
+  for id in reasons else [] {
+    text.add("  because {@shot.accepts[id].reason} (line {@shot.accepts[id].line})\n")
+  }
+
+  Block { line, standing, text: text + "\n" }
+}
+
+fn stale_block(file_name: Str, line: Int) -> Block {
+  Block {
+    line,
+    standing: :note,
+    text: "{file_name}:{line}: note: accept line matches no problem\n\n",
+  }
 }
 
 // Returns the problems and the notes, in the order of the graph's lines.
@@ -155,12 +225,11 @@ fn Reporter.describe_tap(self, tap: Tap, fault: Fault, is_layer: Bool, clips: Cl
   }
 }
 
-fn Reporter.describe(self, file_name: Str, problem: Problem) -> Text {
+// The title, the remarks and the outputs, which no accept line changes.
+fn Reporter.describe(self, problem: Problem, clips: Clips) -> Text {
   node = @shot.nodes[problem.node]
-  note = if problem.is_note() { "note: " } else { "" }
-  var text =
-    "{file_name}:{node.line}: {note}{title(problem.fault())} at {node.name} ({node.operation})\n"
-  for remark, channels in @remarks(problem, problem.clips(@flow, @states)) {
+  var text = "{title(problem.fault())} at {node.name} ({node.operation})\n"
+  for remark, channels in @remarks(problem, clips) {
     letters =
       Channel.all.filter(channel => channels.has(channel)).map(channel => channel.name).join("")
     subject = if remark.input is some(input) { "{input}.{letters}" } else { letters }
@@ -169,7 +238,7 @@ fn Reporter.describe(self, file_name: Str, problem: Problem) -> Text {
 
   outputs = if problem.is_note() { "no delivered output" } else { @places(problem.reaches()) }
 
-  text + "  reaches {outputs}\n\n"
+  text + "  reaches {outputs}\n"
 }
 
 fn Reporter.place_of(self, step: StepId) -> Text { @place(@flow.steps[step].node) }
