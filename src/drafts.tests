@@ -258,3 +258,19 @@ fn only_if(condition: Bool, word: Str) -> Text {
 }
 
 fn clipped_if(clips: Bool) -> Text { only_if(clips, "highlights=clipped") }
+
+// An accept line. `state` is as it's written, and each node is given by its line.
+pub data Signoff { line: Int = 0, state: Text, since: Int, at: List<Int>, outputs: List<Int> = [] }
+
+// Puts each accept line on its own line of the graph, which has to be blank or past the end.
+pub fn with_signoffs(graph: Str, signoffs: [Signoff]) -> Text {
+  var written = graph.lines().map(line => "{line}")
+  for signoff in signoffs {
+    terms = signoff.at.map(node => "at=n{node}") + signoff.outputs.map(node => "for=n{node}")
+    if written.size < signoff.line { written.grow_to(signoff.line, Text()) }
+    written[signoff.line - 1] =
+      "accept since=n{signoff.since} {terms.join(" ")} {signoff.state} because of  r{signoff.line}"
+  }
+
+  written.join("\n")
+}

@@ -2,17 +2,26 @@
 // each output, this carries every mistake forward in the channels that it spoils. It never reads a
 // table, so it's also a second opinion on what the common table's operations do.
 import ./drafts {
-  Band, Bands, Custom, Draft, Input, Listed, Multiplied, Rule, Source, Space, Tool, Word, input_of,
-  lines_of, operation_name,
+  Band, Bands, Custom, Draft, Input, Listed, Multiplied, Rule, Signoff, Source, Space, Tool, Word,
+  input_of, lines_of, operation_name,
 }
 
 type Kind = unknown | encoding | alpha | clip
 
 // A line of the report, for one channel. `input` is empty if it's about the node's result.
-data Remark { input: Text, band: Band, text: Text }
+// `gives` has each state that it names, as an accept line would write it, and where that began.
+data Remark { input: Text, band: Band, text: Text, gives: List<(Text, Int)> = [] }
 
 // `node` is a line, as it is throughout. Of a kind's titles, the one of lowest rank is shown.
-data Mistake { node: Int, spoils: Band, kind: Kind, rank: Int, title: Text, remark: Remark }
+data Mistake {
+  node: Int,
+  spoils: Band,
+  kind: Kind,
+  rank: Int,
+  title: Text,
+  remark: Remark,
+  is_layer: Bool = false,
+}
 
 data Pixels {
   space: Space,
@@ -50,7 +59,9 @@ fn place(node: Int) -> Text { "n{node} (line {node})" }
 
 fn places(nodes: Set<Int>) -> Text { nodes.keys().sorted().map(node => place(node)).join(", ") }
 
-fn Use.remark(self, text: Str) -> Remark { Remark { input: "{@input}.", band: @band, text } }
+fn Use.remark(self, text: Str, gives: List<(Text, Int)> = []) -> Remark {
+  Remark { input: "{@input}.", band: @band, text, gives }
+}
 
 fn unknown(node: Int, spoils: Band, remark: Remark) -> Mistake {
   Mistake { node, spoils, kind: :unknown, rank: 0, title: "unknown encoding", remark }
@@ -305,17 +316,19 @@ fn mistakes_in(node: Int, spoils: Band, made: Recipe) -> List<Mistake> {
 
     if found.space.is_listed() {
       said = "is {found.space} since {place(found.space_since)}"
+      gives: List<(Text, Int)> = [("encoding={found.space}", found.space_since)]
       differ = Mistake {
         node,
         spoils,
         kind: :encoding,
         rank: 0,
         title: "layers differ in encoding",
-        remark: used.remark(said),
+        remark: used.remark(said, gives),
+        is_layer,
       }
 
       if used.space is some(wanted) and wanted.is_listed() and wanted != found.space {
-        wrong = Mistake { ..differ, remark: used.remark("{said}, but should be {wanted}") }
+        wrong = Mistake { ..differ, remark: used.remark("{said}, but should be {wanted}", gives) }
         mistakes.push(
           if spaces_differ {
             wrong
@@ -332,17 +345,19 @@ fn mistakes_in(node: Int, spoils: Band, made: Recipe) -> List<Mistake> {
 
     if found.multiplied != :opaque {
       said = "is {found.multiplied} since {place(found.multiplied_since)}"
+      gives: List<(Text, Int)> = [("alpha={found.multiplied}", found.multiplied_since)]
       differ = Mistake {
         node,
         spoils,
         kind: :alpha,
         rank: 0,
         title: "layers differ in premultiplication",
-        remark: used.remark(said),
+        remark: used.remark(said, gives),
+        is_layer,
       }
 
       if used.multiplied is some(wanted) and wanted != found.multiplied {
-        wrong = Mistake { ..differ, remark: used.remark("{said}, but should be {wanted}") }
+        wrong = Mistake { ..differ, remark: used.remark("{said}, but should be {wanted}", gives) }
         mistakes.push(
           if states_differ {
             wrong
@@ -358,7 +373,8 @@ fn mistakes_in(node: Int, spoils: Band, made: Recipe) -> List<Mistake> {
     }
 
     if used.needs_highlights and not found.clips.is_empty() {
-      remark = used.remark("was clipped at {places(found.clips)}, but should be intact")
+      gives: List<(Text, Int)> = found.clips.map(clip => ("highlights=clipped", clip))
+      remark = used.remark("was clipped at {places(found.clips)}, but should be intact", gives)
       mistakes.push(Mistake {
         node,
         spoils,
@@ -515,15 +531,48 @@ fn remark_lines(remarks: [Remark]) -> Text {
 
 fn counted(count: Int, noun: Str) -> Text { "{count} {noun}{if count == 1 { "" } else { "s" }}" }
 
-pub data Expected { text: Text, problem_count: Int, note_count: Int }
+// An accept line for each state that a remark gives, at its own node and for its own outputs.
+pub fn signoffs_for(drafts: [Draft]) -> List<Signoff> {
+  var signoffs = List<Signoff>()
+  for mistake, outputs in all_mistakes(drafts) {
+    for (state, since) in mistake.remark.gives {
+      signoffs.push_unique(Signoff { state, since, at: [mistake.node], outputs: outputs.keys() })
+    }
+  }
+
+  signoffs
+}
+
+fn matches(signoff: Signoff, mistakes: [Mistake], reached: Set<Int>) -> Bool {
+  (signoff.outputs.is_empty() or Set.of(signoff.outputs).has_all(reached))
+    and mistakes.any(mistake => {
+      (signoff.at.is_empty() or signoff.at.has(mistake.node))
+        and mistake.remark.gives.has((signoff.state, signoff.since))
+    })
+}
+
+fn is_accepted(mistakes: [Mistake], matching: [Signoff]) -> Bool {
+  covered = matching.map(signoff => (signoff.state, signoff.since))
+  left = mistakes.filter(mistake => mistake.remark.gives.any(given => not covered.has(given)))
+  layers = left.filter(mistake => mistake.is_layer)
+  mistakes.all(mistake => mistake.kind != :unknown)
+    and left.all(mistake => not mistake.remark.text.contains("should be"))
+    and layers.all(one => layers.all(other => {
+      one.spoils != other.spoils or one.remark.gives[0].0 == other.remark.gives[0].0
+    }))
+}
+
+pub data Expected { text: Text, problem_count: Int, accepted_count: Int, note_count: Int }
 
 // Returns the whole report on a graph that's in the file g.
-pub fn report(drafts: [Draft]) -> Expected {
+pub fn report(drafts: [Draft], signoffs: [Signoff]) -> Expected {
   lines = lines_of(drafts)
   outputs = all_mistakes(drafts)
-  var text = "", problem_count = 0, note_count = 0
-  for node in lines.sorted() {
+  var texts = Map<Int, Text>(), used = Set<Int>()
+  var problem_count = 0, accepted_count = 0, note_count = 0
+  for node in lines {
     draft = drafts[lines.find(node) else panic("it's one of them")]
+    edit text = texts.get_or_insert(node, "")
     for kind in Kind.all {
       mistakes = outputs.keys().filter(
         mistake => mistake.node == node
@@ -534,17 +583,40 @@ pub fn report(drafts: [Draft]) -> Expected {
       reached = Set.of(mistakes.flat_map(mistake => outputs[mistake].keys()))
       is_note = reached.is_empty()
       if is_note and draft.is_disabled() { continue }
-      if is_note { note_count += 1 } else { problem_count += 1 }
 
-      note = if is_note { "note: " } else { "" }
-      text.add("g:{node}: {note}{worst.title} at n{node} ({operation_name(draft.tool, node)})\n")
+      matching = signoffs
+        .filter(signoff => matches(signoff, mistakes, reached))
+        .map(signoff => signoff.line)
+        .sorted()
+      used.extend(matching)
+      var prefix = "", reasons = ""
+      if is_note {
+        note_count += 1
+        prefix = "note: "
+      } else if is_accepted(mistakes, signoffs.filter(signoff => matching.has(signoff.line))) {
+        accepted_count += 1
+        prefix = "accepted: "
+        reasons = matching.map(line => "  because of r{line} (line {line})\n").join("")
+      } else {
+        problem_count += 1
+      }
+
+      text.add("g:{node}: {prefix}{worst.title} at n{node} ({operation_name(draft.tool, node)})\n")
       text.add(remark_lines(mistakes.map(mistake => mistake.remark)))
-      text.add("  reaches {if is_note { "no delivered output" } else { places(reached) }}\n\n")
+      text.add("  reaches {if is_note { "no delivered output" } else { places(reached) }}\n")
+      text.add("{reasons}\n")
     }
   }
 
+  for stale in signoffs.filter(signoff => not used.has(signoff.line)) {
+    note_count += 1
+    texts[stale.line] = "g:{stale.line}: note: accept line matches no problem\n\n"
+  }
+
+  var text = texts.keys().sorted().map(line => texts[line]).join("")
   checked = counted(drafts.count(draft => draft.is_output()), "delivered output")
+  accepted = if accepted_count == 0 { "" } else { ", {accepted_count} accepted" }
   notes = if note_count == 0 { "" } else { ", {counted(note_count, "note")}" }
-  text.add("Checked {checked}: {counted(problem_count, "problem")}{notes}.\n")
-  Expected { text, problem_count, note_count }
+  text.add("Checked {checked}: {counted(problem_count, "problem")}{accepted}{notes}.\n")
+  Expected { text, problem_count, accepted_count, note_count }
 }

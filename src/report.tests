@@ -1,4 +1,4 @@
-import ./drafts { Custom, Draft, Multiplied, Rule, Source, Space }
+import ./drafts { Custom, Draft, Multiplied, Rule, Signoff, Source, Space }
 import ./model
 import ./operations
 import ./rendering
@@ -394,21 +394,34 @@ test "a disabled source is reported only if it's used" {
 }
 
 // Puts a source before the nodes and an output after them. The graph's lines come in any order.
-// Lines that a table is refused for are given only to the model.
-fn expect_model_report(first: Space, middle: [Draft], last: Space, height: u8) {
-  nodes = [Draft { tool: :source(first, :premultiplied, false), height }]
+fn whole_shot(first: Space, middle: [Draft], last: Space, height: u8) -> List<Draft> {
+  [Draft { tool: :source(first, :premultiplied, false), height }]
     + middle
     + [Draft { tool: :write(last, :premultiplied, :rgba, true) }]
-  expected = model.report(nodes)
+}
+
+// Leaves out the lines that a table is refused for, which are given only to the model.
+fn report_on_drafts(nodes: [Draft], signoffs: [Signoff]) -> Report {
   accepted = nodes.map(draft => if draft.tool is :custom(custom) {
     Draft { ..draft, tool: :custom(model.without_unread(custom)) }
   } else {
     draft
   })
 
-  found = report_on(drafts.graph_text(accepted), "{common}{drafts.table_text(accepted)}")
+  graph_text = drafts.with_signoffs(drafts.graph_text(accepted), signoffs)
+  report_on(graph_text, "{common}{drafts.table_text(accepted)}")
+}
+
+fn expect_same_as_model(nodes: [Draft], signoffs: [Signoff]) {
+  expected = model.report(nodes, signoffs)
+  found = report_on_drafts(nodes, signoffs)
   expect found.text == expected.text
-  expect (found.problem_count, found.note_count) == (expected.problem_count, expected.note_count)
+  expect (found.problem_count, found.accepted_count, found.note_count)
+    == (expected.problem_count, expected.accepted_count, expected.note_count)
+}
+
+fn expect_model_report(first: Space, middle: [Draft], last: Space, height: u8) {
+  expect_same_as_model(whole_shot(first, middle, last, height), [])
 }
 
 test "matches a plain model" (first: Space, middle: List<Draft>, last: Space, height: u8) {
@@ -421,13 +434,148 @@ test "matches a plain model, with operations that a user wrote" (
   last: Space,
   height: u8,
 ) {
-  nodes = middle.map(((draft, own)) => if own is some(custom) {
+  expect_model_report(first, with_own_operations(middle), last, height)
+}
+
+fn with_own_operations(middle: [(Draft, Custom?)]) -> List<Draft> {
+  middle.map(((draft, own)) => if own is some(custom) {
     Draft { ..draft, tool: :custom(custom) }
   } else {
     draft
   })
+}
 
-  expect_model_report(first, nodes, last, height)
+// Random accept lines would seldom match, so each is drawn as a change to one that does.
+type Tweak =
+  | exact
+  | left_out
+  | widened
+  | at_also(u8)
+  | at_only(u8)
+  | since(u8)
+  | for_also(u8)
+  | for_only(u8)
+  | doubled
+
+// The tweaks take turns. The first accept lines go between the nodes, and the rest after them.
+fn tweaked_signoffs(nodes: [Draft], first_tweak: Tweak, more_tweaks: [Tweak]) -> List<Signoff> {
+  tweaks = [first_tweak] + more_tweaks
+  lines = drafts.lines_of(nodes)
+  outputs = lines.filter(
+    line => nodes[lines.find(line) else panic("it's there")].tool is :write(_, _, _, _)
+  )
+  var signoffs = List<Signoff>()
+  for position, fit in model.signoffs_for(nodes) {
+    anywhere: List<Int> = if fit.state == "highlights=clipped" { [] } else { lines }
+    wide = Signoff { ..fit, at: anywhere, outputs: [] }
+    signoffs.append(match tweaks[position % tweaks.size] {
+      :exact => [fit]
+      :left_out => []
+      :widened => [wide]
+      :at_also(pick) => [Signoff { ..fit, at: [lines[pick % lines.size]] + fit.at }]
+      :at_only(pick) => [Signoff { ..wide, at: [lines[pick % lines.size]] }]
+      :since(pick) => [Signoff { ..wide, since: lines[pick % lines.size] }]
+      :for_also(pick) => [Signoff { ..wide, outputs: fit.outputs + [outputs[pick % outputs.size]] }]
+      :for_only(pick) => [Signoff { ..wide, outputs: [outputs[pick % outputs.size]] }]
+      :doubled => [wide, fit, wide]
+    })
+  }
+
+  for position, edit signoff in signoffs { signoff.line = 2 * position + 2 }
+  signoffs
+}
+
+test "matches a plain model, with accept lines" (
+  first: Space,
+  middle: List<(Draft, Custom?)>,
+  last: Space,
+  height: u8,
+  tweak: Tweak,
+  more_tweaks: List<Tweak>,
+) {
+  nodes = whole_shot(first, with_own_operations(middle), last, height)
+  expect_same_as_model(nodes, tweaked_signoffs(nodes, tweak, more_tweaks))
+}
+
+// The report's lines, without any that accept lines add, and without the summary.
+fn mismatch_lines(text: Str) -> List<Text> {
+  text.lines()
+    .filter(line => not line.is_empty() and not line.starts_with("Checked "))
+    .filter(line => not line.starts_with("  because ") and not line.ends_with("matches no problem"))
+    .map(line => line.replace(": accepted: ", ": "))
+}
+
+test "accept lines hide nothing, and never excuse an unknown encoding" (
+  first: Space,
+  middle: List<Draft>,
+  last: Space,
+  tweak: Tweak,
+  more_tweaks: List<Tweak>,
+) {
+  nodes = whole_shot(first, middle, last, 0)
+  plain = report_on_drafts(nodes, [])
+  signed = report_on_drafts(nodes, tweaked_signoffs(nodes, tweak, more_tweaks))
+  expect mismatch_lines(signed.text) == mismatch_lines(plain.text)
+  expect signed.problem_count + signed.accepted_count == plain.problem_count
+  expect not signed.text.contains("accepted: unknown encoding")
+}
+
+test "a clip or a broken expectation fails the shot, though all else is accepted" (
+  middle: List<Draft>,
+) {
+  nodes = whole_shot(:srgb, middle, :linear, 0)
+  plain = report_on_drafts(nodes, []).text
+  everything = tweaked_signoffs(nodes, :widened, [])
+  unknown_count = plain.lines()
+    .count(line => line.contains(": unknown encoding at ") and not line.contains("note: "))
+  expect report_on_drafts(nodes, everything).problem_count == unknown_count
+
+  for (state, since) in Set.of(everything.map(signoff => (signoff.state, signoff.since))) {
+    value = state.cut('=').1 else panic("it's a pair")
+    start = if value == "clipped" { " was clipped at " } else { " is {value} since " }
+    is_broken = plain.lines().any(line => {
+      line.contains(start) and line.contains(" n{since} (line") and line.contains("but should be")
+    })
+
+    rest = everything.filter(signoff => (signoff.state, signoff.since) != (state, since))
+    if is_broken {
+      expect report_on_drafts(nodes, rest).problem_count > unknown_count
+    }
+  }
+}
+
+// Drawn shots seldom mix three layers, or different layers in each channel.
+test "matches a plain model, for any choice of layers to accept" {
+  set_time_limit(120s)
+  mixing: List<Rule> = each(
+    [:combines(:setting, main_input, [side_input, mask_input], false)],
+    [
+      :combines(:written(:r), main_input, [side_input], false),
+      :combines(:written(:ga), mask_input, [side_input], true),
+    ],
+  )
+  expecting: List<Rule> = each([], [:expects_space(:mask, :written(:ga), :written(:linear))])
+  (space, multiplied) = each(
+    (Space.linear, Multiplied.opaque),
+    (:logc, :straight),
+    (:srgb, :premultiplied),
+    (:slog, :straight),
+  )
+  nodes = whole_shot(
+    :linear,
+    [
+      Draft { tool: :source(:srgb, :straight, false) },
+      Draft { tool: :source(space, multiplied, false) },
+      Draft { tool: own_operation(mixing + expecting), main: 3, side: 2, mask: 1 },
+    ],
+    :linear,
+    0,
+  )
+
+  chosen = [(1, each(false, true)), (3, each(false, true)), (5, each(false, true))]
+  signoffs =
+    tweaked_signoffs(nodes, :widened, []).filter(signoff => chosen.has((signoff.since, true)))
+  expect_same_as_model(nodes, signoffs)
 }
 
 // A transparent source, an opaque one, and the drafts that are of common operations.
