@@ -68,3 +68,4 @@ None.
 - A line that matches a problem isn't stale, even if that problem is only partly covered.
 - Layers that aren't covered have to agree within each channel of the result, and not from one
   channel to the next. A channel that reaches no output doesn't count.
+- Each count in the last line has commas between its thousands, as in `3,400 accepted`.

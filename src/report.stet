@@ -67,7 +67,7 @@ pub fn write(file_name: Str, shot: Shot, flow: Flow) -> Report {
 
 fn summary(output_count: Int, problem_count: Int, accepted_count: Int, note_count: Int) -> Text {
   outputs = output_count.with_noun("delivered output", "delivered outputs")
-  accepted = if accepted_count == 0 { "" } else { ", {accepted_count} accepted" }
+  accepted = if accepted_count == 0 { "" } else { ", {accepted_count.with_commas()} accepted" }
   notes = if note_count == 0 { "" } else { ", {note_count.with_noun("note", "notes")}" }
   "Checked {outputs}: {problem_count.with_noun("problem", "problems")}{accepted}{notes}.\n"
 }

@@ -799,3 +799,6 @@ test "a typo in a table is refused or reported, unless it only renames something
   expect passing.map(((word, _)) => word).join(" ")
     == "rec709 acescct Grade Saturation Glow Keyer CopyAlpha Shuffle Dissolve"
 }
+
+expect summary(1, 1200, 3400, 5600)
+  == "Checked 1 delivered output: 1,200 problems, 3,400 accepted, 5,600 notes.\n"
