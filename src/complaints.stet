@@ -1,7 +1,8 @@
 // What a problem's remarks say, and how much of that has to be covered for it to be accepted.
 import ./accepts { Cause }
 import ./faults { Fault }
-import ./flow { Flow, NodeId, Tap }
+import ./findings { Finding }
+import ./flow { Flow, NodeId, Step, Tap }
 import ./problems { Clips, Problem }
 import ./tracing { State }
 
@@ -16,25 +17,64 @@ pub data Complaint {
 
 // Returns none for an unknown encoding, which is never accepted.
 pub fn of(problem: Problem, clips: Clips, flow: Flow, states: [State]) -> Complaint? {
+  proved require every from, nodes in clips { problems.are_clips_of(nodes, flow, from) }
+
+  claim (result is none) == problem.findings.any(finding => finding.fault == :unknown_encoding)
+  claim if result is some(complaint) { is_complaint_of(complaint, problem, flow, states) }
+
   var broken = Set<Cause>(), mixes = List<List<Cause>>()
-  for finding in problem.findings {
+  for done, finding in problem.findings {
+    invariant every earlier in problem.findings[..done] { earlier.fault != :unknown_encoding }
+    invariant has_broken(broken, problem.findings[..done], flow, states)
+    invariant has_mixes(mixes, problem.findings[..done], flow, states)
+
     fault = finding.fault
     if fault == :unknown_encoding { return none }
 
     step = flow.steps[finding.step]
-    for tap in step.layers + step.guides {
-      broken.extend(broken_by(tap, fault, clips, flow, states))
-    }
+    broken.extend(broken_at(step, fault, clips, flow, states))
 
     if fault is :encoding(:between_layers) | :alpha(:between_layers) {
-      mixes.push(step.layers.filter_map(layer => cause_in(states[layer.from], fault, flow)))
+      mixes.push(layer_causes(step, fault, flow, states))
     }
   }
 
   Complaint { node: problem.node, outputs: problem.reaches().keys(), broken, mixes }
 }
 
+fn broken_at(step: Step, fault: Fault, clips: Clips, flow: Flow, states: [State]) -> List<Cause> {
+  proved require every from, nodes in clips { problems.are_clips_of(nodes, flow, from) }
+
+  claim every cause: Cause {
+    result.has(cause)
+      == any tap in step.layers + step.guides { breaks(cause, tap, fault, flow, states) }
+  }
+
+  var causes = List<Cause>()
+  taps = step.layers + step.guides
+  for done, tap in taps {
+    invariant every cause: Cause {
+      causes.has(cause)
+        == any earlier in taps[..done] { breaks(cause, earlier, fault, flow, states) }
+    }
+
+    causes.append(broken_by(tap, fault, clips, flow, states))
+  }
+
+  causes
+}
+
+fn layer_causes(step: Step, fault: Fault, flow: Flow, states: [State]) -> List<Cause> {
+  claim are_layers_of(result, step, fault, flow, states)
+
+  step.layers.filter_map(layer => cause_in(states[layer.from], fault, flow))
+}
+
 fn broken_by(tap: Tap, fault: Fault, clips: Clips, flow: Flow, states: [State]) -> List<Cause> {
+  proved require every from, nodes in clips { problems.are_clips_of(nodes, flow, from) }
+
+  claim every cause: Cause { result.has(cause) == breaks(cause, tap, fault, flow, states) }
+
   state = states[tap.from]
   if fault == :lost_highlights and faults.misses_highlights(tap, state) {
     return clips[tap.from].map(since => Cause { quality: :clipped, since })
@@ -47,6 +87,8 @@ fn broken_by(tap: Tap, fault: Fault, clips: Clips, flow: Flow, states: [State]) 
 
 // The encoding or the alpha state that the fault is about, unless it's one that isn't compared.
 fn cause_in(state: State, fault: Fault, flow: Flow) -> Cause? {
+  claim every cause: Cause { (result == cause) == is_cause_in(cause, state, fault, flow) }
+
   match fault {
     :encoding(_) => Cause {
       quality: :encoding((try faults.comparable_encoding(state)).label()),
@@ -62,14 +104,120 @@ fn cause_in(state: State, fault: Fault, flow: Flow) -> Cause? {
 
 // Every state that a remark gives.
 pub fn Complaint.causes(self) -> Set<Cause> {
+  claim every cause: Cause { result.has(cause) == @gives(cause) }
+
   var causes = copy @broken
   for layers in @mixes { causes.extend(layers) }
   causes
 }
 
 pub fn Complaint.is_excused_by(self, covered: Set<Cause>) -> Bool {
+  claim result
+    == (covered.has_all(@broken) and every layers in @mixes {
+      every a in layers {
+        every b in layers { covered.has(a) or covered.has(b) or a.quality == b.quality }
+      }
+    })
+
   covered.has_all(@broken) and @mixes.all(layers => {
     left = layers.filter(layer => not covered.has(layer))
     left.all(layer => layer.quality == left[0].quality)
   })
+}
+
+pub spec fn Complaint.gives(self, cause: Cause) -> Bool {
+  @broken.has(cause) or any layers in @mixes { layers.has(cause) }
+}
+
+// Whether the complaint has all that the problem's findings say, and nothing else.
+pub spec fn is_complaint_of(
+  complaint: Complaint,
+  problem: Problem,
+  flow: Flow,
+  states: [State],
+) -> Bool {
+  complaint.node == problem.node
+    and (every output: NodeId {
+      complaint.outputs.has(output)
+        == any finding in problem.findings { finding.reaches.has(output) }
+    })
+    and has_broken(complaint.broken, problem.findings, flow, states)
+    and has_mixes(complaint.mixes, problem.findings, flow, states)
+}
+
+pub spec fn has_broken(broken: Set<Cause>, found: [Finding], flow: Flow, states: [State]) -> Bool {
+  every cause: Cause {
+    broken.has(cause) == any finding in found { is_broken_in(cause, finding, flow, states) }
+  }
+}
+
+pub spec fn is_broken_in(cause: Cause, finding: Finding, flow: Flow, states: [State]) -> Bool {
+  flow.steps.get(finding.step) is some(step)
+    and any tap in step.layers + step.guides { breaks(cause, tap, finding.fault, flow, states) }
+}
+
+// Whether the cause is in the tap's channel, and goes against what's expected of that.
+pub spec fn breaks(cause: Cause, tap: Tap, fault: Fault, flow: Flow, states: [State]) -> Bool {
+  state = states.get(tap.from) else return false
+  match cause.quality {
+    :encoding(found) => is_cause_in(cause, state, fault, flow)
+      and tap.expects.encoding is some(:known(wanted))
+      and wanted != found
+    :alpha(found) => is_cause_in(cause, state, fault, flow)
+      and tap.expects.alpha is some(wanted)
+      and wanted != found
+    :clipped => fault == :lost_highlights
+      and tap.expects.needs_highlights
+      and state.is_clipped
+      and problems.has_clipped(flow, cause.since, tap.from)
+  }
+}
+
+pub spec fn is_cause_in(cause: Cause, state: State, fault: Fault, flow: Flow) -> Bool {
+  match cause.quality {
+    :encoding(name) => fault is :encoding(_)
+      and state.encoding.value == :known(name)
+      and flow.steps.get(state.encoding.began)?.node == cause.since
+    :alpha(alpha) => fault is :alpha(_)
+      and alpha != :opaque
+      and state.alpha.value == alpha
+      and flow.steps.get(state.alpha.began)?.node == cause.since
+    :clipped => false
+  }
+}
+
+pub spec fn has_mixes(mixes: [List<Cause>], found: [Finding], flow: Flow, states: [State]) -> Bool {
+  (every finding in found {
+    if is_between_layers(finding) {
+      any layers in mixes { is_mix_of(layers, finding, flow, states) }
+    }
+  })
+    and every layers in mixes {
+      any finding in found {
+        is_between_layers(finding) and is_mix_of(layers, finding, flow, states)
+      }
+    }
+}
+
+pub spec fn is_between_layers(finding: Finding) -> Bool {
+  finding.fault is :encoding(:between_layers) | :alpha(:between_layers)
+}
+
+pub spec fn is_mix_of(layers: [Cause], finding: Finding, flow: Flow, states: [State]) -> Bool {
+  flow.steps.get(finding.step) is some(step)
+    and are_layers_of(layers, step, finding.fault, flow, states)
+}
+
+pub spec fn are_layers_of(
+  causes: [Cause],
+  step: Step,
+  fault: Fault,
+  flow: Flow,
+  states: [State],
+) -> Bool {
+  every cause: Cause {
+    causes.has(cause) == any layer in step.layers {
+      states.get(layer.from) is some(state) and is_cause_in(cause, state, fault, flow)
+    }
+  }
 }

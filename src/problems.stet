@@ -63,18 +63,27 @@ pub type Clips = Map<StepId, Set<NodeId>>
 pub fn Problem.clips(self, flow: Flow, states: [State]) -> Clips {
   proved require tracing.traces_clipping(flow, states)
 
+  claim every from, nodes in result { are_clips_of(nodes, flow, from) }
+
   var clips: Clips = Map()
   for finding in @findings {
     if finding.fault != :lost_highlights { continue }
     step = flow.steps[finding.step]
     for tap in step.layers + step.guides {
       if not faults.misses_highlights(tap, states[tap.from]) { continue }
-      clips[tap.from] =
-        Set.of(tracing.clips_before(flow, states, tap.from).map(id => flow.steps[id].node))
+      clips[tap.from] = clipping_nodes(flow, states, tap.from)
     }
   }
 
   clips
+}
+
+fn clipping_nodes(flow: Flow, states: [State], id: StepId) -> Set<NodeId> {
+  proved require id < states.size and tracing.traces_clipping(flow, states)
+
+  claim are_clips_of(result, flow, id)
+
+  Set.of(tracing.clips_before(flow, states, id).map(clip => flow.steps[clip].node))
 }
 
 // A note is an unknown encoding that no delivered output depends on.
@@ -88,4 +97,13 @@ pub spec fn is_in_order(problems: [Problem]) -> Bool {
   every at, problem in problems {
     every earlier in problems[..at] { (earlier.node, earlier.kind) < (problem.node, problem.kind) }
   }
+}
+
+pub spec fn are_clips_of(nodes: Set<NodeId>, flow: Flow, id: StepId) -> Bool {
+  every node: NodeId { nodes.has(node) == has_clipped(flow, node, id) }
+}
+
+// Whether one of the node's steps made a clip that's still in this step's result.
+pub spec fn has_clipped(flow: Flow, node: NodeId, id: StepId) -> Bool {
+  any clip, step in flow.steps { step.node == node and tracing.is_clip_in(flow, clip, id) }
 }

@@ -44,6 +44,15 @@ pub fn write(file_name: Str, shot: Shot, flow: Flow) -> Report {
     (result.problem_count > 0) == findings.has_delivered_fault(flow, tracing.trace_states(flow))
   }
 
+  // Accept lines never make a problem, and a shot passes only if they name all that's broken.
+  spec states = tracing.trace_states(flow)
+  claim if result.problem_count > 0 { findings.has_delivered_fault(flow, states) }
+  claim if result.problem_count == 0 {
+    every finding in findings.find(flow, states) {
+      finding.reaches.is_empty() or matching.is_signed_off(finding, shot.accepts, flow, states)
+    }
+  }
+
   // Each block is written once, in order, and is counted as what it is.
   spec listed = Reporter(shot, flow).blocks(file_name)
   claim result.problem_count == listed.count(block => block.standing == :problem)
@@ -60,7 +69,13 @@ pub fn write(file_name: Str, shot: Shot, flow: Flow) -> Report {
   accepted_count = blocks.count(block => block.standing == :accepted)
   note_count = blocks.count(block => block.standing == :note)
   var text = ""
-  for block in blocks { text.add(block.text) }
+  for done, block in blocks {
+    invariant text.bytes == blocks[..done].flat_map(earlier => earlier.text.bytes)
+
+    text.add(block.text)
+  }
+
+  prove text.bytes == blocks.flat_map(block => block.text.bytes)
   text.add(summary(flow.deliveries.size, problem_count, accepted_count, note_count))
   Report { text, problem_count, accepted_count, note_count }
 }
@@ -78,21 +93,104 @@ fn Reporter.new(shot: Shot, flow: Flow) -> Reporter {
 
 // Returns a block for each problem, note and stale accept line, in the order of the graph's lines.
 fn Reporter.blocks(self, file_name: Str) -> List<Block> {
-  var matcher = Matcher(@shot.accepts), blocks = List<Block>()
-  for problem in @problems() {
-    clips = problem.clips(@flow, @states)
-    var reasons: List<AcceptId>? = none
-    if not @shot.accepts.is_empty()
-        and complaints.of(problem, clips, @flow, @states) is some(complaint) {
-      reasons = matcher.judge(complaint)
-    }
-
-    blocks.push(@problem_block(file_name, problem, clips, reasons))
+  spec has_fault = findings.has_delivered_fault(@flow, @states)
+  claim if result.any(block => block.standing == :problem) { has_fault }
+  claim if @shot.accepts.is_empty() and has_fault {
+    result.any(block => block.standing == :problem)
   }
 
-  blocks.append(matcher.stale_lines().map(id => stale_block(file_name, @shot.accepts[id].line)))
+  claim if result.all(block => block.standing != :problem) {
+    every finding in findings.find(@flow, @states) {
+      finding.reaches.is_empty() or matching.is_signed_off(finding, @shot.accepts, @flow, @states)
+    }
+  }
+
+  // Sorting loses no block, and repeats none.
+  spec parts = @problem_blocks(file_name, @problems())
+  claim is_permutation(
+    result,
+    parts.0 + parts.1.map(id => stale_block(file_name, @shot.accepts[id].line)),
+  )
+  claim result.map(block => block.line).is_sorted()
+
+  shown = @problems()
+  (judged, stale) = @problem_blocks(file_name, shown)
+  spec of_problems = judged
+  var blocks = judged + stale.map(id => stale_block(file_name, @shot.accepts[id].line))
+  spec unsorted = blocks
+  prove every block in unsorted { block.standing == :note or of_problems.has(block) }
   blocks.sort_by(block => block.line)
+  prove every block in of_problems { blocks.has(block) }
+  prove every block in blocks { block.standing == :note or of_problems.has(block) }
   blocks
+}
+
+// Returns a block for each problem, and the accept lines that match none of them.
+fn Reporter.problem_blocks(
+  self,
+  file_name: Str,
+  shown: [Problem],
+) -> (List<Block>, List<AcceptId>) {
+  proved require every problem in shown {
+    every finding in problem.findings { problems.belongs_in(finding, problem, @flow) }
+  }
+
+  claim result.0.size == shown.size
+  claim every at, problem in shown { @is_fair(result.0[at], problem) }
+
+  // Accepted or not, a problem has the same title, remarks and outputs.
+  claim every at, problem in shown {
+    result.0[at].text.starts_with(
+      @opening(file_name, problem, problem.clips(@flow, @states), result.0[at].standing)
+    )
+  }
+
+  claim every id in result.1 { id < @shot.accepts.size }
+
+  var matcher = Matcher(@shot.accepts), blocks = List<Block>()
+  for done, problem in shown {
+    invariant blocks.size == done and identical(matcher.lines, @shot.accepts)
+    invariant every at in 0..done { @is_fair(blocks[at], shown[at]) }
+    invariant every at in 0..done {
+      blocks[at].text.starts_with(
+        @opening(file_name, shown[at], shown[at].clips(@flow, @states), blocks[at].standing)
+      )
+    }
+
+    clips = problem.clips(@flow, @states)
+    blocks.push(@problem_block(file_name, problem, clips, @reasons(problem, clips, edit matcher)))
+  }
+
+  (blocks, matcher.stale_lines())
+}
+
+// Returns the accept lines that match the problem, or none if they don't accept it.
+fn Reporter.reasons(
+  self,
+  problem: Problem,
+  clips: Clips,
+  edit matcher: Matcher,
+) -> List<AcceptId>? {
+  proved require every from, nodes in clips { problems.are_clips_of(nodes, @flow, from) }
+  proved require every finding in problem.findings { problems.belongs_in(finding, problem, @flow) }
+
+  claim identical(matcher.lines, old matcher.lines)
+  claim if result is not none {
+    not matcher.lines.is_empty() and every finding in problem.findings {
+      matching.is_signed_off(finding, matcher.lines, @flow, @states)
+    }
+  }
+
+  if matcher.lines.is_empty() { return none }
+  complaint = try complaints.of(problem, clips, @flow, @states)
+  reasons = try matcher.judge(complaint)
+  prove every finding in problem.findings {
+    matching.is_signed_off(finding, matcher.lines, @flow, @states)
+  } by {
+    matching.accepted_is_signed_off(complaint, problem, finding, matcher.lines, @flow, @states)
+  }
+
+  reasons
 }
 
 // `reasons` has the accept lines that match the problem, if they accept it.
@@ -103,6 +201,11 @@ fn Reporter.problem_block(
   clips: Clips,
   reasons: List<AcceptId>?,
 ) -> Block {
+  claim @shot.nodes.get(problem.node)?.line == result.line
+  claim (result.standing == :note) == problem.is_note()
+  claim if result.standing == :accepted { reasons is not none }
+  claim result.text.starts_with(@opening(file_name, problem, clips, result.standing))
+
   standing: Standing = if problem.is_note() {
     :note
   } else if reasons is none {
@@ -112,12 +215,22 @@ fn Reporter.problem_block(
   }
 
   line = @shot.nodes[problem.node].line
-  var text = "{file_name}:{line}: {standing.prefix}{@describe(problem, clips)}"
+  var text = @opening(file_name, problem, clips, standing)
   for id in reasons else [] {
     text.add("  because {@shot.accepts[id].reason} (line {@shot.accepts[id].line})\n")
   }
 
   Block { line, standing, text: text + "\n" }
+}
+
+fn Reporter.opening(
+  self,
+  file_name: Str,
+  problem: Problem,
+  clips: Clips,
+  standing: Standing,
+) -> Text {
+  "{file_name}:{@shot.nodes[problem.node].line}: {standing.prefix}{@describe(problem, clips)}"
 }
 
 fn stale_block(file_name: Str, line: Int) -> Block {
@@ -255,4 +368,15 @@ spec fn Reporter.names_start(self, text: Str, state: Str, began: StepId) -> Bool
   @flow.steps.get(began) is some(step)
     and @shot.nodes.get(step.node) is some(node)
     and text.starts_with("is {state} since {node.name} (line {node.line})")
+}
+
+// The block is a note just if the problem is, and is accepted only if all of that is signed off.
+spec fn Reporter.is_fair(self, block: Block, problem: Problem) -> Bool {
+  @shot.nodes.get(problem.node)?.line == block.line
+    and (block.standing == :note)
+      == (every finding in problem.findings { finding.reaches.is_empty() })
+    and (block.standing != :accepted
+      or (not @shot.accepts.is_empty() and every finding in problem.findings {
+        matching.is_signed_off(finding, @shot.accepts, @flow, @states)
+      }))
 }

@@ -1,0 +1,87 @@
+// What the matcher's indexes hold, and why looking in them finds every line that matches.
+part of matching
+
+spec fn has_label(lines: [Accept], id: Int, label: Label) -> Bool {
+  lines.get(id) is some(line)
+    and line.cause == label.0
+    and if label.1 is some(node) { line.at.has(node) } else { line.at.is_empty() }
+}
+
+spec fn is_allowed(lines: [Accept], id: Int, label: Label, outputs: [NodeId]) -> Bool {
+  has_label(lines, id, label) and stays_within(lines[id], outputs)
+}
+
+spec fn lists(index: Index, label: Label, id: AcceptId) -> Bool {
+  index.get(label) is some(ids) and ids.has(id)
+}
+
+spec fn files_all(filed: Index, lines: [Accept]) -> Bool {
+  every label: Label {
+    every id: AcceptId { lists(filed, label, id) == has_label(lines, id, label) }
+  }
+}
+
+spec fn is_current(
+  allowed: Index,
+  outputs: [NodeId],
+  lines: [Accept],
+  used: Set<AcceptId>,
+) -> Bool {
+  every label, ids in allowed {
+    (every id in ids { used.has(id) })
+      and every id: AcceptId { ids.has(id) == is_allowed(lines, id, label, outputs) }
+  }
+}
+
+spec fn are_filed_labels(labels: [Label], complaint: Complaint, filed: Index) -> Bool {
+  every label: Label {
+    labels.has(label)
+      == (filed.has(label)
+        and complaint.gives(label.0)
+        and (label.1 is none or label.1 == complaint.node))
+  }
+}
+
+proof fn match_is_filed(
+  lines: [Accept],
+  filed: Index,
+  complaint: Complaint,
+  labels: [Label],
+  id: AcceptId,
+) {
+  require files_all(filed, lines) and are_filed_labels(labels, complaint, filed)
+  claim is_match(lines, id, complaint)
+    == any label in labels { is_allowed(lines, id, label, complaint.outputs) }
+
+  if is_match(lines, id, complaint) {
+    place: NodeId? = if lines[id].at.is_empty() { none } else { complaint.node }
+    own: Label = (lines[id].cause, place)
+    prove is_allowed(lines, id, own, complaint.outputs)
+    prove lists(filed, own, id)
+    prove labels.has(own)
+  }
+}
+
+pub proof fn accepted_is_signed_off(
+  complaint: Complaint,
+  problem: Problem,
+  finding: Finding,
+  lines: [Accept],
+  flow: Flow,
+  states: [State],
+) {
+  require complaints.is_complaint_of(complaint, problem, flow, states)
+    and is_accepted(complaint, lines)
+  require problem.findings.has(finding) and problems.belongs_in(finding, problem, flow)
+  require finding.fault != :unknown_encoding
+  claim is_signed_off(finding, lines, flow, states)
+
+  prove every output in finding.reaches { complaint.outputs.has(output) }
+  prove every line in lines {
+    if matches(line, complaint) { stays_within(line, finding.reaches) }
+  }
+
+  prove every cause: Cause {
+    if complaints.is_broken_in(cause, finding, flow, states) { complaint.broken.has(cause) }
+  }
+}
