@@ -26,6 +26,8 @@ pub fn of(problem: Problem, clips: Clips, flow: Flow, states: [State]) -> Compla
   for done, finding in problem.findings {
     invariant every earlier in problem.findings[..done] { earlier.fault != :unknown_encoding }
     invariant has_broken(broken, problem.findings[..done], flow, states)
+
+    // The prover can find this one by itself, but it shows what `mixes` holds.
     invariant has_mixes(mixes, problem.findings[..done], flow, states)
 
     fault = finding.fault

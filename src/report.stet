@@ -117,11 +117,8 @@ fn Reporter.blocks(self, file_name: Str) -> List<Block> {
   (judged, stale) = @problem_blocks(file_name, shown)
   spec of_problems = judged
   var blocks = judged + stale.map(id => stale_block(file_name, @shot.accepts[id].line))
-  spec unsorted = blocks
-  prove every block in unsorted { block.standing == :note or of_problems.has(block) }
   blocks.sort_by(block => block.line)
   prove every block in of_problems { blocks.has(block) }
-  prove every block in blocks { block.standing == :note or of_problems.has(block) }
   blocks
 }
 

@@ -76,12 +76,7 @@ pub proof fn accepted_is_signed_off(
   require finding.fault != :unknown_encoding
   claim is_signed_off(finding, lines, flow, states)
 
-  prove every output in finding.reaches { complaint.outputs.has(output) }
   prove every line in lines {
     if matches(line, complaint) { stays_within(line, finding.reaches) }
-  }
-
-  prove every cause: Cause {
-    if complaints.is_broken_in(cause, finding, flow, states) { complaint.broken.has(cause) }
   }
 }
