@@ -33,6 +33,11 @@ pub fn find(flow: Flow, states: [State]) -> List<Finding> {
   // So some finding reaches an output just when an output depends on a step that has a fault.
   claim result.any(finding => not finding.reaches.is_empty()) == has_delivered_fault(flow, states)
 
+  // An unknown encoding that's delivered is among those, and no accept line can excuse it.
+  claim if has_delivered_unknown(flow, states) {
+    result.any(finding => finding.fault == :unknown_encoding and not finding.reaches.is_empty())
+  }
+
   var findings = all_faults(flow, states)
   add_outputs(edit findings, flow)
   findings.retain(finding => finding.fault == :unknown_encoding or not finding.reaches.is_empty())
@@ -43,7 +48,7 @@ pub fn find(flow: Flow, states: [State]) -> List<Finding> {
 pub proof fn unknown_never_passes(flow: Flow, states: [State], id: StepId) {
   require states == tracing.trace_states(flow) and id < states.size
   claim if is_delivered(flow, id) and states[id].encoding.value is :unknown(_) {
-    has_delivered_fault(flow, states)
+    has_delivered_fault(flow, states) and has_delivered_unknown(flow, states)
   }
 
   decreases id
@@ -113,6 +118,12 @@ fn add_outputs(edit findings: [Finding], flow: Flow) {
 pub spec fn has_delivered_fault(flow: Flow, states: [State]) -> Bool {
   states.size == flow.steps.size and any id, step in flow.steps {
     is_delivered(flow, id) and not faults_at(step, states).is_empty()
+  }
+}
+
+pub spec fn has_delivered_unknown(flow: Flow, states: [State]) -> Bool {
+  states.size == flow.steps.size and any id, step in flow.steps {
+    is_delivered(flow, id) and faults_at(step, states).has(:unknown_encoding)
   }
 }
 

@@ -47,6 +47,7 @@ pub fn write(file_name: Str, shot: Shot, flow: Flow) -> Report {
   // Accept lines never make a problem, and a shot passes only if they name all that's broken.
   spec states = tracing.trace_states(flow)
   claim if result.problem_count > 0 { findings.has_delivered_fault(flow, states) }
+  claim if findings.has_delivered_unknown(flow, states) { result.problem_count > 0 }
   claim if result.problem_count == 0 {
     every finding in findings.find(flow, states) {
       finding.reaches.is_empty() or matching.is_signed_off(finding, shot.accepts, flow, states)
@@ -96,6 +97,10 @@ fn Reporter.blocks(self, file_name: Str) -> List<Block> {
   spec has_fault = findings.has_delivered_fault(@flow, @states)
   claim if result.any(block => block.standing == :problem) { has_fault }
   claim if @shot.accepts.is_empty() and has_fault {
+    result.any(block => block.standing == :problem)
+  }
+
+  claim if findings.has_delivered_unknown(@flow, @states) {
     result.any(block => block.standing == :problem)
   }
 
