@@ -31,8 +31,8 @@ there are some, 2 if a file can't be read or understood, and 3 if the report can
 closed pipe, as with `| head`, ends it with 141.
 
 ## The graph
-Each line is a node, and they may come in any order. In either file, `#` starts a comment. It has
-to begin a line or follow a space, so a value such as `plate.####.exr` is refused.
+Each line is a node or an accept line, and they may come in any order. In either file, `#` starts a
+comment. It has to begin a line or follow a space, so a value such as `plate.####.exr` is refused.
 
     plate = Read encoding=logc alpha=opaque
     lin   = Colorspace in=plate from=logc to=linear
@@ -41,6 +41,46 @@ to begin a line or follow a space, so a value such as `plate.####.exr` is refuse
 
 After its name and its operation, a node gives the inputs and the settings that the table declares
 for that operation. `disabled` makes it pass its main input through unchanged.
+
+## Accepting a deliberate mismatch
+An accept line signs off one state that began at one node, and says why.
+
+    accept encoding=acescct since=tolog at=look because the look was built in log
+    accept highlights=clipped since=logo for=preview because it's a temp logo
+
+| Term | Meaning |
+|-|-|
+| `encoding=NAME`, `alpha=straight`, `alpha=premultiplied` or `highlights=clipped` | The state. Give exactly one. An encoding has to be one of the table's. |
+| `since=NODE` | Where the report says that the state began, or that the clip was made. Give exactly one. |
+| `at=NODE` | Each node where it may be reported. Only a clip may have none, which means anywhere. |
+| `for=OUTPUT` | Each output that it may reach. None means all. |
+| `because REASON` | This comes last, and the others come in any order. |
+
+Any other form is refused, and so is a name that's no node, or a `for` whose operation doesn't
+deliver. Disabled nodes may be named.
+
+A line *matches* a problem that's at one of its `at` nodes, reaches no output outside its `for`
+list, and has a remark that gives its state and its `since` node. It *covers* that state from that
+node, in that problem. A problem is *accepted* if every clip that it names is covered, so is every
+state that "should be" something else, and the layers that aren't covered agree. Several lines may
+share the work. A problem that's only partly covered is reported as usual, and an unknown encoding
+is never accepted.
+
+    shot.graph:3: accepted: wrong encoding at look (Grade)
+      in.rgb is acescct since tolog (line 2), but should be linear
+      reaches final (line 5)
+      because the look was built in log (line 6)
+
+    shot.graph:7: note: accept line matches no problem
+
+    Checked 1 delivered output: 0 problems, 1 accepted, 1 note.
+
+Accepted problems and notes don't fail the shot. Accepting changes no state, so the color is still
+log, or still clipped, at the next node.
+
+Combined layers take the first one's encoding and its beginning. So after two log plates are
+dissolved, a line that accepts log since the first plate accepts the whole mix. Clips are named one
+by one, and each needs its own line.
 
 ## The table
 Start from [examples/common.table](examples/common.table), and add your own operations.
@@ -132,13 +172,22 @@ The checker reads the two files, and turns each node into one step for each chan
   other mismatch is.
 - Each finding is in just one of the report's problems or notes, under its own node. Only one at a
   disabled node that reaches no output may be left out. Each problem or note is written once, in
-  the order of the nodes.
+  the order of the graph's lines.
+
+**Proved, for any steps and any accept lines:**
+- A shot passes only if each clip and each broken expectation that reaches an output is named by a
+  line that allows that node and those outputs. A delivered unknown encoding always fails it.
+- A problem is listed whether or not it's accepted, with the same title, remarks and outputs.
+- A problem's clips, wrong states and differing layers are all found, and nothing else is. Given
+  those, the search through the accept lines follows the rules above exactly: which lines match,
+  whether they accept it, and which lines have matched nothing so far.
 
 **Proved of the command:**
 - There's a report only if both files were read and accepted, and the shot has an output. Otherwise
   the exit code is 2, and nothing goes to standard output.
 - If there's a report, it's printed whole, or else the exit code is 3. Once it's printed, the code
-  is 1 if a delivered output depends on a mismatch or an unknown encoding, and 0 if none does.
+  is 1 if it counts a problem, and 0 if it doesn't. It's 0 if no delivered output depends on a
+  mismatch or an unknown encoding, and with no accept lines it's 0 only then.
 - Every enabled node whose operation delivers is checked as an output, and no other node is.
 - A disabled node that has a main input passes on that very image, and adds no step or output.
 
@@ -157,13 +206,20 @@ The proofs say nothing about a run that panics, runs out of memory or is ended b
   that's reported of alpha.
 - Which of a node's findings share a problem, the order of those problems, and their wording: the
   title, which remarks and channels are listed, the lists of clips and outputs, and the last line.
+- That the report marks a problem as accepted just when that search says so, and gives the reasons
+  and the stale lines that it found.
 
-For the last three, whole reports are compared with an independent model's, byte for byte. The
+For the last four, whole reports are compared with an independent model's, byte for byte. The
 graphs are generated, with their lines in any order, from every operation of the common table and
 from generated operations. Every pair of 18 sample table lines is tried too, and every pair from a
-list of those that bear on opacity. A script checks a graph of 100,000 nodes, which takes about half
-a second. Each output, and each node where highlights are lost, costs another pass over the graph,
-so one that large with thousands of them can take minutes.
+list of those that bear on opacity. Accept lines are drawn from what the model reports, and then
+changed or left out.
 
-**Checked as it runs:** that a node comes after its inputs, and that a step reads only earlier
-steps. A bug there would end the run with a panic, and not with a wrong report.
+A script checks a graph of 100,000 nodes, which takes about half a second, and another checks that
+50,000 accept lines don't make one that large much slower. Each output, and each node where
+highlights are lost, costs another pass over the graph, so one that large with thousands of them can
+take minutes.
+
+**Checked as it runs:** that a node comes after its inputs, that a step reads only earlier steps,
+and that each channel that lost highlights has had its clips looked up. A bug there would end the
+run with a panic, and not with a wrong report.
