@@ -1,13 +1,18 @@
 # Notes
 
 ## Open questions about the spec
-None.
+- Should a clip that's made for display end when the channel leaves its display encoding? The ticket
+  "Display encodings stop at white" says that it counts "while it's in a display encoding". SPEC.md
+  and rule 4 say that no later conversion restores highlights, and they're kept. So after linear to
+  `srgb` and back to linear, the color is still clipped at the first conversion. The way back makes
+  no clip of its own. An accept line can sign off a round trip that's harmless.
 
 ## Rules that must always hold
 1. Every mismatch that reaches a delivered output is reported, and no other mismatch is.
 2. A report names the node where each conflicting state really began.
 3. A disabled operation passes its main input through unchanged.
-4. Once highlights are clipped, no later conversion counts as restoring them.
+4. Once highlights are clipped, no later conversion counts as restoring them. That goes for a clip
+   that's made by converting for display, too.
 5. An unknown encoding is reported once, at its source, and never passes as correct in silence.
 6. A graph or a table that can't be understood is refused, and is never called clean.
 7. Color never stays opaque through a node that gives it new alpha, unless that node's operation
@@ -19,6 +24,7 @@ None.
 11. Accept lines hide nothing: with or without them, the same mismatches are listed, with the same
     remarks and outputs.
 12. A graph with no accept lines gets the answer that it got before there were any.
+13. A `display` line changes nothing that's reported about encodings or premultiplication.
 
 ## Other rules
 - An unknown encoding that reaches no delivered output is a note, which doesn't fail the check.
@@ -69,3 +75,6 @@ None.
 - Layers that aren't covered have to agree within each channel of the result, and not from one
   channel to the next. A channel that reaches no output doesn't count.
 - Each count in the last line has commas between its thousands, as in `3,400 accepted`.
+- Channel `a` is clipped by a conversion for display just as color is, and so is a disabled source's
+  missing image.
+- A `display` line among an operation's lines doesn't end that operation.
