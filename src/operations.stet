@@ -33,7 +33,11 @@ pub data Operation {
   keeps_opaque: Bool = false,
 }
 
-pub data Table { encodings: Set<Text> = Set(), operations: Map<Text, Operation> = Map() }
+pub data Table {
+  encodings: Set<Text> = Set(),
+  display_encodings: Set<Text> = Set(),  // Those that hold nothing brighter than white.
+  operations: Map<Text, Operation> = Map(),
+}
 
 pub fn Operation.has_input(self, name: Str) -> Bool { @inputs.any(input => input.name == name) }
 
@@ -43,6 +47,8 @@ pub fn parse(text: Str) -> Table {
   var parsed = Table {}, current: Text? = none
   syntax.each_line(text, (line, words) => match words {
     ["encodings", _, ..] => for name in words[1..] { parsed.add_encoding(name) }
+    ["display", _, ..] => for name in words[1..] { parsed.add_display_encoding(name) }
+    ["display"] => refuse("expected `display NAME...`")
     ["operation", name] => {
       if parsed.operations.has(name) { refuse("there's already an operation named `{name}`") }
       parsed.operations[name] = Operation { line }
@@ -70,6 +76,11 @@ fn Table.add_encoding(edit self, name: Str) {
   }
 
   @encodings.add(name)
+}
+
+fn Table.add_display_encoding(edit self, name: Str) {
+  if not @encodings.has(name) { refuse("no encoding named `{name}` has been declared") }
+  @display_encodings.add(name)
 }
 
 fn Operation.add_line(edit self, line: Int, words: [Str], encodings: Set<Text>) {

@@ -33,6 +33,34 @@ test "refuses a malformed table" {
   expect refusal("operation A\ndelivers rgb") == "1: `A` has no input to deliver"
 }
 
+test "display lines add up, wherever they stand, and may repeat a name" {
+  parsed = parse(
+    [
+      "encodings linear srgb rec709",
+      "display rec709 rec709",
+      "operation Op",
+      "encodings p3",
+      "display srgb p3 rec709",
+      "inputs in",
+    ].join("\n")
+  )
+
+  expect parsed.display_encodings == Set.of(["srgb", "rec709", "p3"])
+  expect parsed.operations["Op"].has_input("in")
+}
+
+expect parse(common).display_encodings.is_empty()
+
+test "refuses a display line with no names, or with one that hasn't been declared" {
+  expect refusal("encodings srgb\ndisplay # none yet") == "2: expected `display NAME...`"
+  expect line_refusal("display") == "5: expected `display NAME...`"
+  expect refusal("encodings srgb\ndisplay srgb p3\nencodings p3")
+    == "2: no encoding named `p3` has been declared"
+
+  name = each("Linear", "any", "unknown", "$to")
+  expect line_refusal("display {name} linear") == "5: no encoding named `{name}` has been declared"
+}
+
 test "refuses a malformed line in an operation" {
   expect line_refusal("produces rgb encoding=$to") == "accepted"
   expect line_refusal("settings in") == "5: `in` is declared twice"
