@@ -17,7 +17,7 @@ pub data Complaint {
 
 // Returns none for an unknown encoding, which is never accepted.
 pub fn of(problem: Problem, clips: Clips, flow: Flow, states: [State]) -> Complaint? {
-  proved require every from, nodes in clips { problems.are_clips_of(nodes, flow, from) }
+  proved require every from, nodes in clips { problems.are_clips_of(nodes, flow, states, from) }
 
   claim (result is none) == problem.findings.any(finding => finding.fault == :unknown_encoding)
   claim if result is some(complaint) { is_complaint_of(complaint, problem, flow, states) }
@@ -45,7 +45,7 @@ pub fn of(problem: Problem, clips: Clips, flow: Flow, states: [State]) -> Compla
 }
 
 fn broken_at(step: Step, fault: Fault, clips: Clips, flow: Flow, states: [State]) -> List<Cause> {
-  proved require every from, nodes in clips { problems.are_clips_of(nodes, flow, from) }
+  proved require every from, nodes in clips { problems.are_clips_of(nodes, flow, states, from) }
 
   claim every cause: Cause {
     result.has(cause)
@@ -73,7 +73,7 @@ fn layer_causes(step: Step, fault: Fault, flow: Flow, states: [State]) -> List<C
 }
 
 fn broken_by(tap: Tap, fault: Fault, clips: Clips, flow: Flow, states: [State]) -> List<Cause> {
-  proved require every from, nodes in clips { problems.are_clips_of(nodes, flow, from) }
+  proved require every from, nodes in clips { problems.are_clips_of(nodes, flow, states, from) }
 
   claim every cause: Cause { result.has(cause) == breaks(cause, tap, fault, flow, states) }
 
@@ -171,7 +171,7 @@ pub spec fn breaks(cause: Cause, tap: Tap, fault: Fault, flow: Flow, states: [St
     :clipped => fault == :lost_highlights
       and tap.expects.needs_highlights
       and state.is_clipped
-      and problems.has_clipped(flow, cause.since, tap.from)
+      and problems.has_clipped(flow, states, cause.since, tap.from)
   }
 }
 

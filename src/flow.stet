@@ -1,5 +1,5 @@
 // A shot, channel by channel. Each step makes one channel of one node's image from earlier steps.
-import ./color { Change, Channel, Expectation }
+import ./color { Change, Channel, Encoding, Expectation }
 
 // A position in a Flow's steps.
 pub type StepId = Size
@@ -39,10 +39,18 @@ pub fn Step.reads_only_before(self, id: StepId) -> Bool {
 // An output that is delivered, and the steps whose results are its channels.
 pub data Delivery { node: NodeId, steps: List<StepId> }
 
-pub type Flow { pub readonly steps: List<Step> = [], pub readonly deliveries: List<Delivery> = [] }
+pub type Flow {
+  pub readonly display_encodings: Set<Text>,
+  pub readonly steps: List<Step> = [],
+  pub readonly deliveries: List<Delivery> = [],
+}
   claim every id, step in @steps { step.reads_only_before(id) }
 
-pub fn Flow.new() -> Flow { Flow {} }
+pub fn Flow.new(take display_encodings: Set<Text> = Set()) -> Flow { Flow { display_encodings } }
+
+pub fn Flow.is_display(self, encoding: Encoding) -> Bool {
+  encoding is :known(name) and @display_encodings.has(name)
+}
 
 pub fn Flow.add(edit self, take step: Step) -> StepId {
   require step.reads_only_before(@steps.size)

@@ -63,7 +63,7 @@ pub type Clips = Map<StepId, Set<NodeId>>
 pub fn Problem.clips(self, flow: Flow, states: [State]) -> Clips {
   proved require tracing.traces_clipping(flow, states)
 
-  claim every from, nodes in result { are_clips_of(nodes, flow, from) }
+  claim every from, nodes in result { are_clips_of(nodes, flow, states, from) }
 
   var clips: Clips = Map()
   for finding in @findings {
@@ -81,7 +81,7 @@ pub fn Problem.clips(self, flow: Flow, states: [State]) -> Clips {
 fn clipping_nodes(flow: Flow, states: [State], id: StepId) -> Set<NodeId> {
   proved require id < states.size and tracing.traces_clipping(flow, states)
 
-  claim are_clips_of(result, flow, id)
+  claim are_clips_of(result, flow, states, id)
 
   Set.of(tracing.clips_before(flow, states, id).map(clip => flow.steps[clip].node))
 }
@@ -99,11 +99,13 @@ pub spec fn is_in_order(problems: [Problem]) -> Bool {
   }
 }
 
-pub spec fn are_clips_of(nodes: Set<NodeId>, flow: Flow, id: StepId) -> Bool {
-  every node: NodeId { nodes.has(node) == has_clipped(flow, node, id) }
+pub spec fn are_clips_of(nodes: Set<NodeId>, flow: Flow, states: [State], id: StepId) -> Bool {
+  every node: NodeId { nodes.has(node) == has_clipped(flow, states, node, id) }
 }
 
 // Whether one of the node's steps made a clip that's still in this step's result.
-pub spec fn has_clipped(flow: Flow, node: NodeId, id: StepId) -> Bool {
-  any clip, step in flow.steps { step.node == node and tracing.is_clip_in(flow, clip, id) }
+pub spec fn has_clipped(flow: Flow, states: [State], node: NodeId, id: StepId) -> Bool {
+  any clip, step in flow.steps {
+    step.node == node and tracing.is_clip_in(flow, states, clip, id)
+  }
 }

@@ -173,7 +173,7 @@ fn Reporter.reasons(
   clips: Clips,
   edit matcher: Matcher,
 ) -> List<AcceptId>? {
-  proved require every from, nodes in clips { problems.are_clips_of(nodes, @flow, from) }
+  proved require every from, nodes in clips { problems.are_clips_of(nodes, @flow, @states, from) }
   proved require every finding in problem.findings { problems.belongs_in(finding, problem, @flow) }
 
   claim identical(matcher.lines, old matcher.lines)

@@ -88,6 +88,57 @@ test "every clip is named, however the color is converted afterward" {
     ]
 }
 
+test "converting back from a display encoding restores nothing, and makes no clip of its own" {
+  expect reported(
+    [
+      "render = Read encoding=linear alpha=opaque",
+      "view = Colorspace in=render from=linear to=srgb",
+      "back = Colorspace in=view from=srgb to=linear",
+      "final = Write in=back encoding=linear",
+      "video = Colorspace in=back from=linear to=rec709",
+      "preview = Write in=video encoding=rec709",
+    ],
+    ["display srgb rec709"],
+  )
+    == [
+      "g:4: highlights lost at final (Write)",
+      "  in.rgb was clipped at view (line 2), but should be intact",
+      "  reaches final (line 4)",
+      "g:6: highlights lost at preview (Write)",
+      "  in.rgb was clipped at view (line 2), video (line 5), but should be intact",
+      "  reaches preview (line 6)",
+    ]
+}
+
+test "only a node's first layer decides whether it converts for display" {
+  (first, second, is_clipped) = each(("render", "card", true), ("card", "render", false))
+  lines = reported(
+    [
+      "render = Read encoding=linear alpha=opaque",
+      "card = Read encoding=srgb alpha=opaque",
+      "shown = Show main={second} side={first}",
+      "out = Write in=shown encoding=srgb",
+    ],
+    [
+      "display srgb",
+      "operation Show\ninputs main side\nmixes rgb from side main\nproduces rgb encoding=srgb",
+    ],
+  )
+
+  expect lines.has("  in.rgb was clipped at shown (line 3), but should be intact") == is_clipped
+}
+
+test "a channel that's created in a display encoding isn't clipped" {
+  expect reported(
+    [
+      "render = Read encoding=linear alpha=opaque",
+      "bars = Bars in=render",
+      "out = Write in=bars encoding=srgb alpha=straight",
+    ],
+    ["display srgb", "operation Bars\ninputs in\ncreates rgb\nproduces rgb encoding=srgb"],
+  ) == []
+}
+
 test "a clipped mask doesn't clip the color that it steers" {
   expect reported([
     "plate = Read encoding=linear alpha=opaque",

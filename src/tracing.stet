@@ -28,9 +28,9 @@ pub fn trace_states(flow: Flow) -> List<State> {
     }
   }
 
-  // A channel is clipped just when its step clips or one of its layers was clipped already,
-  // whatever else the step does.
-  claim every id, step in flow.steps { keeps_clipping(step, result[id], result) }
+  // A channel is clipped just when its step clips it or converts it for display, or one of its
+  // layers was clipped already, whatever else the step does.
+  claim every id, step in flow.steps { keeps_clipping(flow, step, result[id], result) }
 
   // The step that's named as a state's beginning did set that state.
   claim every id, state in result { has_true_origins(state, flow.steps[..id + 1]) }
@@ -52,7 +52,8 @@ pub fn trace_states(flow: Flow) -> List<State> {
     states.push(State {
       encoding: encoding_after(step, states),
       alpha: alpha_after(step, states),
-      is_clipped: step.change.clips or step.layers.any(layer => states[layer.from].is_clipped),
+      is_clipped: makes_clip(flow, step, states)
+        or step.layers.any(layer => states[layer.from].is_clipped),
     })
   }
 
@@ -67,7 +68,7 @@ pub fn clips_before(flow: Flow, states: [State], id: StepId) -> List<StepId> {
 
   // It names the steps that clip and go into this one as layers, whatever comes between, and no
   // others.
-  claim every at: StepId { result.has(at) == is_clip_in(flow, at, id) }
+  claim every at: StepId { result.has(at) == is_clip_in(flow, states, at, id) }
 
   // So a clipped channel always has a clip to name.
   claim result.is_empty() == not states[id].is_clipped
@@ -88,19 +89,32 @@ pub fn clips_before(flow: Flow, states: [State], id: StepId) -> List<StepId> {
 
   prove every at in clipped { has_clipped_layers(clipped, flow.steps[at], states) }
   prove every at: StepId {
-    if is_clip_in(flow, at, id) { clipped.has(at) }
+    if is_clip_in(flow, states, at, id) { clipped.has(at) }
   } by {
     search_finds_clip(flow, states, clipped, at, id)
   }
 
   proof clipping_has_a_cause(flow, states, id)
   prove every at: StepId {
-    if is_clip_in(flow, at, id) { states[id].is_clipped }
+    if is_clip_in(flow, states, at, id) { states[id].is_clipped }
   } by {
     clipping_lasts(flow, states, at, id)
   }
 
-  clipped.keys().filter(at => flow.steps[at].change.clips)
+  clipped.keys().filter(at => makes_clip(flow, flow.steps[at], states))
+}
+
+// A conversion for display throws away all that's brighter than white, just as a clamp does.
+fn makes_clip(flow: Flow, step: Step, states: [State]) -> Bool {
+  step.change.clips or converts_for_display(flow, step, states)
+}
+
+// This goes by the encoding that the first layer has, and not by what's expected of it.
+fn converts_for_display(flow: Flow, step: Step, states: [State]) -> Bool {
+  step.change.encoding is some(produced)
+    and flow.is_display(produced)
+    and step.layers.first() is some(first)
+    and not flow.is_display(states[first.from].encoding.value)
 }
 
 fn clipped_layers(step: Step, states: [State]) -> List<StepId> {
@@ -190,19 +204,30 @@ spec fn has_only_opaque_layers(step: Step, states: [State]) -> Bool {
   }
 }
 
-spec fn keeps_clipping(step: Step, state: State, states: [State]) -> Bool {
+// Whether the step loses highlights itself, whatever its layers have lost already.
+spec fn is_clip(flow: Flow, step: Step, states: [State]) -> Bool {
+  if step.change.clips { return true }
+  if step.layers.is_empty() or step.layers[0].from >= states.size { return false }
+  some(:known(produced)) = step.change.encoding else return false
+  flow.display_encodings.has(produced) and match states[step.layers[0].from].encoding.value {
+    :known(arriving) => not flow.display_encodings.has(arriving)
+    :unknown(_) => true
+  }
+}
+
+spec fn keeps_clipping(flow: Flow, step: Step, state: State, states: [State]) -> Bool {
   state.is_clipped
-    == (step.change.clips
+    == (is_clip(flow, step, states)
       or any layer in step.layers { layer.from < states.size and states[layer.from].is_clipped })
 }
 
 pub spec fn traces_clipping(flow: Flow, states: [State]) -> Bool {
   states.size == flow.steps.size
-    and every id, step in flow.steps { keeps_clipping(step, states[id], states) }
+    and every id, step in flow.steps { keeps_clipping(flow, step, states[id], states) }
 }
 
-pub spec fn is_clip_in(flow: Flow, clip: Int, id: Int) -> Bool {
-  flow.steps.get(clip) is some(step) and step.change.clips and goes_into(flow, clip, id)
+pub spec fn is_clip_in(flow: Flow, states: [State], clip: Int, id: Int) -> Bool {
+  flow.steps.get(clip) is some(step) and is_clip(flow, step, states) and goes_into(flow, clip, id)
 }
 
 // Whether one step is the other, or a layer of it, or a layer of a layer, and so on.

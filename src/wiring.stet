@@ -25,7 +25,7 @@ pub fn wire(graph: Shot, operations_table: Table) -> Flow {
       == graph.order.filter(id => is_output(graph, id, operations_table))
   }
 
-  var flow = Flow.new(), images = Map<NodeId, Image>()
+  var flow = Flow.new(operations_table.display_encodings), images = Map<NodeId, Image>()
   for id in graph.order {
     node = graph.nodes[id]
     wiring = Wiring {

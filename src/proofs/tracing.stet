@@ -31,7 +31,7 @@ proof fn alphas_start_there(flow: Flow, states: [State]) {
 }
 
 proof fn clipping_lasts(flow: Flow, states: [State], clip: Int, id: Int) {
-  require traces_clipping(flow, states) and is_clip_in(flow, clip, id)
+  require traces_clipping(flow, states) and is_clip_in(flow, states, clip, id)
   claim states[id].is_clipped
   decreases id
 
@@ -43,7 +43,7 @@ proof fn clipping_lasts(flow: Flow, states: [State], clip: Int, id: Int) {
 proof fn clipping_has_a_cause(flow: Flow, states: [State], id: Int) {
   require traces_clipping(flow, states) and 0 <= id < states.size
   claim if states[id].is_clipped {
-    any clip in 0..=id { is_clip_in(flow, clip, id) }
+    any clip in 0..=id { is_clip_in(flow, states, clip, id) }
   }
 
   decreases id
@@ -85,7 +85,7 @@ proof fn search_finds_clip(
   clip: StepId,
   id: StepId,
 ) {
-  require traces_clipping(flow, states) and is_clip_in(flow, clip, id) and found.has(id)
+  require traces_clipping(flow, states) and is_clip_in(flow, states, clip, id) and found.has(id)
   require every at in found {
     at < flow.steps.size and has_clipped_layers(found, flow.steps[at], states)
   }
