@@ -201,6 +201,11 @@ pub fn table_text(drafts: [Draft]) -> Text {
   text
 }
 
+// A `display` line for each of these encodings.
+pub fn display_text(display: [Listed]) -> Text {
+  display.map(space => "display {space}\n").join("")
+}
+
 // The operation's rules are its last lines.
 pub fn Custom.table_text(self, name: Str) -> Text {
   var text = "operation {name}\n"

@@ -407,7 +407,7 @@ fn has_own_alpha(color: Recipe, matte: Recipe) -> Bool {
 }
 
 // `matte` is the same node's recipe for channel a.
-fn cook(node: Int, band: Band, made: Recipe, matte: Recipe) -> Pixels {
+fn cook(node: Int, band: Band, made: Recipe, matte: Recipe, display: [Listed]) -> Pixels {
   var pixels = made.layers.first()?.pixels else new_pixels(node, :straight)
   is_masked = not Set.of(made.layers.map(layer => layer.input))
     .has_all(Set.of(made.guides.map(guide => guide.input)))
@@ -437,6 +437,9 @@ fn cook(node: Int, band: Band, made: Recipe, matte: Recipe) -> Pixels {
   }
 
   if made.space is some(space) and space != pixels.space {
+    is_entering =
+      display.any(shown => shown == space) and display.all(shown => shown != pixels.space)
+    if is_entering and not made.layers.is_empty() { pixels.clips.add(node) }
     pixels.space = space
     pixels.space_since = node
   }
@@ -467,7 +470,7 @@ fn cook(node: Int, band: Band, made: Recipe, matte: Recipe) -> Pixels {
 }
 
 // Returns every mistake, in the order they were made, with the outputs that it ends up in.
-fn all_mistakes(drafts: [Draft]) -> Map<Mistake, Set<Int>> {
+fn all_mistakes(drafts: [Draft], display: [Listed]) -> Map<Mistake, Set<Int>> {
   lines = lines_of(drafts)
   var images = List<List<Pixels>>(), outputs = Map<Mistake, Set<Int>>()
   for position, draft in drafts {
@@ -487,7 +490,7 @@ fn all_mistakes(drafts: [Draft]) -> Map<Mistake, Set<Int>> {
     image = Band.all.map(band => if draft.is_disabled() {
       missing(node, band)
     } else {
-      cook(node, band, recipe(draft.tool, band, inputs), recipe(draft.tool, :a, inputs))
+      cook(node, band, recipe(draft.tool, band, inputs), recipe(draft.tool, :a, inputs), display)
     })
 
     for band in Band.all {
@@ -532,9 +535,9 @@ fn remark_lines(remarks: [Remark]) -> Text {
 fn counted(count: Int, noun: Str) -> Text { "{count} {noun}{if count == 1 { "" } else { "s" }}" }
 
 // An accept line for each state that a remark gives, at its own node and for its own outputs.
-pub fn signoffs_for(drafts: [Draft]) -> List<Signoff> {
+pub fn signoffs_for(drafts: [Draft], display: [Listed]) -> List<Signoff> {
   var signoffs = List<Signoff>()
-  for mistake, outputs in all_mistakes(drafts) {
+  for mistake, outputs in all_mistakes(drafts, display) {
     for (state, since) in mistake.remark.gives {
       signoffs.push_unique(Signoff { state, since, at: [mistake.node], outputs: outputs.keys() })
     }
@@ -564,10 +567,10 @@ fn is_accepted(mistakes: [Mistake], matching: [Signoff]) -> Bool {
 
 pub data Expected { text: Text, problem_count: Int, accepted_count: Int, note_count: Int }
 
-// Returns the whole report on a graph that's in the file g.
-pub fn report(drafts: [Draft], signoffs: [Signoff]) -> Expected {
+// Returns the whole report on a graph that's in the file g. `display` has the display encodings.
+pub fn report(drafts: [Draft], signoffs: [Signoff], display: [Listed]) -> Expected {
   lines = lines_of(drafts)
-  outputs = all_mistakes(drafts)
+  outputs = all_mistakes(drafts, display)
   var texts = Map<Int, Text>(), used = Set<Int>()
   var problem_count = 0, accepted_count = 0, note_count = 0
   for node in lines {

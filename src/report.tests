@@ -1,4 +1,4 @@
-import ./drafts { Custom, Draft, Multiplied, Rule, Signoff, Source, Space }
+import ./drafts { Custom, Draft, Listed, Multiplied, Rule, Signoff, Source, Space }
 import ./model
 import ./operations
 import ./rendering
@@ -452,7 +452,7 @@ fn whole_shot(first: Space, middle: [Draft], last: Space, height: u8) -> List<Dr
 }
 
 // Leaves out the lines that a table is refused for, which are given only to the model.
-fn report_on_drafts(nodes: [Draft], signoffs: [Signoff]) -> Report {
+fn report_on_drafts(nodes: [Draft], signoffs: [Signoff], display: [Listed] = []) -> Report {
   accepted = nodes.map(draft => if draft.tool is :custom(custom) {
     Draft { ..draft, tool: :custom(model.without_unread(custom)) }
   } else {
@@ -460,12 +460,12 @@ fn report_on_drafts(nodes: [Draft], signoffs: [Signoff]) -> Report {
   })
 
   graph_text = drafts.with_signoffs(drafts.graph_text(accepted), signoffs)
-  report_on(graph_text, "{common}{drafts.table_text(accepted)}")
+  report_on(graph_text, "{common}{drafts.table_text(accepted)}{drafts.display_text(display)}")
 }
 
-fn expect_same_as_model(nodes: [Draft], signoffs: [Signoff]) {
-  expected = model.report(nodes, signoffs)
-  found = report_on_drafts(nodes, signoffs)
+fn expect_same_as_model(nodes: [Draft], signoffs: [Signoff], display: [Listed] = []) {
+  expected = model.report(nodes, signoffs, display)
+  found = report_on_drafts(nodes, signoffs, display)
   expect found.text == expected.text
   expect (found.problem_count, found.accepted_count, found.note_count)
     == (expected.problem_count, expected.accepted_count, expected.note_count)
@@ -509,14 +509,19 @@ type Tweak =
   | doubled
 
 // The tweaks take turns. The first accept lines go between the nodes, and the rest after them.
-fn tweaked_signoffs(nodes: [Draft], first_tweak: Tweak, more_tweaks: [Tweak]) -> List<Signoff> {
+fn tweaked_signoffs(
+  nodes: [Draft],
+  first_tweak: Tweak,
+  more_tweaks: [Tweak],
+  display: [Listed] = [],
+) -> List<Signoff> {
   tweaks = [first_tweak] + more_tweaks
   lines = drafts.lines_of(nodes)
   outputs = lines.filter(
     line => nodes[lines.find(line) else panic("it's there")].tool is :write(_, _, _, _)
   )
   var signoffs = List<Signoff>()
-  for position, fit in model.signoffs_for(nodes) {
+  for position, fit in model.signoffs_for(nodes, display) {
     anywhere: List<Int> = if fit.state == "highlights=clipped" { [] } else { lines }
     wide = Signoff { ..fit, at: anywhere, outputs: [] }
     signoffs.append(match tweaks[position % tweaks.size] {
@@ -546,6 +551,67 @@ test "matches a plain model, with accept lines" (
 ) {
   nodes = whole_shot(first, with_own_operations(middle), last, height)
   expect_same_as_model(nodes, tweaked_signoffs(nodes, tweak, more_tweaks))
+}
+
+test "matches a plain model, with display lines" (
+  first: Space,
+  middle: List<(Draft, Custom?)>,
+  last: Space,
+  height: u8,
+  tweak: Tweak,
+  display: List<Listed>,
+) {
+  nodes = whole_shot(first, with_own_operations(middle), last, height)
+  expect_same_as_model(nodes, tweaked_signoffs(nodes, tweak, [], display), display)
+}
+
+// Drawn shots seldom deliver one conversion after another, so this tries every pair.
+test "matches a plain model, for any two conversions with display lines" {
+  display: List<Listed> = each([:srgb], [:srgb, :logc], [:linear, :srgb, :logc])
+  (first, second, third) = (each(Space.all), each(Space.all), each(Space.all))
+  nodes = whole_shot(
+    first,
+    [
+      Draft { tool: :convert(:linear, second, each(drafts.Bands.rgba, :ga)) },
+      Draft { tool: :convert(second, third, :rgb) },
+      Draft { tool: :shuffle(:a, :g, :b) },
+    ],
+    third,
+    0,
+  )
+
+  expect_same_as_model(nodes, [], display)
+}
+
+// The report's paragraphs, without those on highlights, and without the summary.
+fn other_than_highlights(text: Str) -> List<Str> {
+  text.split_text("\n\n").filter(
+    block => not block.contains(": highlights lost at ") and not block.starts_with("Checked ")
+  )
+}
+
+test "display lines change nothing that's reported of encodings or alpha, and hide no problem" (
+  first: Space,
+  middle: List<(Draft, Custom?)>,
+  last: Space,
+  display: List<Listed>,
+) {
+  nodes = whole_shot(first, with_own_operations(middle), last, 0)
+  without = report_on_drafts(nodes, [])
+  found = report_on_drafts(nodes, [], display)
+  expect other_than_highlights(found.text) == other_than_highlights(without.text)
+  expect found.problem_count >= without.problem_count
+}
+
+test "no conversions bring back the highlights that were lost for display" (later: List<Space>) {
+  var middle: List<Draft> = [Draft { tool: :convert(:linear, :srgb, :rgb) }], now = Space.srgb
+  for next in later {
+    middle.push(Draft { tool: :convert(now, next, :rgb) })
+    now = next
+  }
+
+  found = report_on_drafts(whole_shot(:linear, middle, now, 0), [], [:srgb])
+  expect found.text.contains("  in.rgb was clipped at n3 (line 3)")
 }
 
 // The report's lines, without any that accept lines add, and without the summary.
