@@ -119,6 +119,14 @@ fn Reporter.blocks(self, file_name: Str) -> List<Block> {
   claim result.map(block => block.line).is_sorted()
 
   shown = @problems()
+  prove if findings.has_delivered_unknown(@flow, @states) {
+    any problem in shown {
+      any finding in problem.findings {
+        finding.fault == :unknown_encoding and not finding.reaches.is_empty()
+      }
+    }
+  }
+
   (judged, stale) = @problem_blocks(file_name, shown)
   spec of_problems = judged
   var blocks = judged + stale.map(id => stale_block(file_name, @shot.accepts[id].line))

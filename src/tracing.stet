@@ -62,6 +62,33 @@ pub fn trace_states(flow: Flow) -> List<State> {
   states
 }
 
+// Whatever its steps expect or produce, a channel that passes as intact in a display encoding has
+// never been in any other.
+pub proof fn display_never_hides_a_clip(flow: Flow, states: [State], id: StepId) {
+  require states == trace_states(flow) and id < states.size
+  claim if flow.is_display(states[id].encoding.value) and not states[id].is_clipped {
+    was_always_for_display(flow, states, id)
+  }
+
+  decreases id
+
+  if flow.steps[id].layers.first() is some(first) {
+    display_never_hides_a_clip(flow, states, first.from)
+  }
+}
+
+// Which encodings are for display has no bearing on a channel's encoding or alpha state, or on
+// where those began.
+pub proof fn display_changes_only_clipping(one: Flow, other: Flow) {
+  require one.steps == other.steps
+  claim every id in 0..one.steps.size {
+    trace_states(one)[id].encoding == trace_states(other)[id].encoding
+      and trace_states(one)[id].alpha == trace_states(other)[id].alpha
+  }
+
+  traces_agree(one, other, trace_states(one), trace_states(other), one.steps.size)
+}
+
 // Returns every step whose clipping is still in this step's result.
 pub fn clips_before(flow: Flow, states: [State], id: StepId) -> List<StepId> {
   proved require id < states.size and traces_clipping(flow, states)
@@ -228,6 +255,17 @@ pub spec fn traces_clipping(flow: Flow, states: [State]) -> Bool {
 
 pub spec fn is_clip_in(flow: Flow, states: [State], clip: Int, id: Int) -> Bool {
   flow.steps.get(clip) is some(step) and is_clip(flow, step, states) and goes_into(flow, clip, id)
+}
+
+// Follows first layers back to where the channel was new.
+spec fn was_always_for_display(flow: Flow, states: [State], id: Int) -> Bool {
+  decreases id
+
+  if not 0 <= id < min(flow.steps.size, states.size) { return false }
+  :known(name) = states[id].encoding.value else return false
+  flow.display_encodings.has(name) and every first in flow.steps[id].layers.first_items(1) {
+    was_always_for_display(flow, states, first.from)
+  }
 }
 
 // Whether one step is the other, or a layer of it, or a layer of a layer, and so on.

@@ -25,6 +25,10 @@ pub fn wire(graph: Shot, operations_table: Table) -> Flow {
       == graph.order.filter(id => is_output(graph, id, operations_table))
   }
 
+  claim if succeeds {
+    result.display_encodings == operations_table.display_encodings
+  }
+
   var flow = Flow.new(operations_table.display_encodings), images = Map<NodeId, Image>()
   for id in graph.order {
     node = graph.nodes[id]

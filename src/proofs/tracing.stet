@@ -30,6 +30,34 @@ proof fn alphas_start_there(flow: Flow, states: [State]) {
   claim every id, state in states { state.alpha.began == alpha_start(flow, states, id) }
 }
 
+spec fn agree_before(ones: [State], others: [State], count: Int) -> Bool {
+  count <= ones.size and count <= others.size and every id in 0..count {
+    ones[id].encoding == others[id].encoding and ones[id].alpha == others[id].alpha
+  }
+}
+
+proof fn givers_agree(step: Step, ones: [State], others: [State], id: StepId) {
+  require step.reads_only_before(id) and agree_before(ones, others, id)
+  claim alpha_giver(step, ones) == alpha_giver(step, others)
+}
+
+proof fn traces_agree(one: Flow, other: Flow, ones: [State], others: [State], count: Size) {
+  require one.steps == other.steps and count <= one.steps.size
+  require ones == trace_states(one) and others == trace_states(other)
+  claim agree_before(ones, others, count)
+  decreases count
+
+  if count > 0 {
+    id = count - 1
+    traces_agree(one, other, ones, others, id)
+    givers_agree(one.steps[id], ones, others, id)
+    prove ones[id].encoding.value == others[id].encoding.value
+    prove ones[id].encoding.began == others[id].encoding.began
+    prove ones[id].alpha.value == others[id].alpha.value
+    prove ones[id].alpha.began == others[id].alpha.began
+  }
+}
+
 proof fn clipping_lasts(flow: Flow, states: [State], clip: Int, id: Int) {
   require traces_clipping(flow, states) and is_clip_in(flow, states, clip, id)
   claim states[id].is_clipped
