@@ -24,7 +24,6 @@ pub fn of(problem: Problem, clips: Clips, flow: Flow, states: [State]) -> Compla
 
   var broken = Set<Cause>(), mixes = List<List<Cause>>()
   for done, finding in problem.findings {
-    invariant every earlier in problem.findings[..done] { earlier.fault != :unknown_encoding }
     invariant has_broken(broken, problem.findings[..done], flow, states)
 
     // The prover can find this one by itself, but it shows what `mixes` holds.
