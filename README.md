@@ -99,6 +99,7 @@ same channel of the main input, and keeps its state. Declare a name before you u
 | Line | Meaning |
 |-|-|
 | `encodings linear srgb` | The known encodings. Any other name in a graph is an unknown encoding. |
+| `display srgb` | These encodings, from earlier `encodings` lines, [stop at white](#display-encodings). |
 | `operation Over` | The lines that follow describe this operation. |
 | `inputs B A mask?` | The first is the main input, and `?` marks an optional one. A source has none. |
 | `settings to channels=rgb` | What a node gives, with any defaults. `$to` can stand for any channels or value below. |
@@ -142,6 +143,31 @@ operation's rules.
 `a`, an opaque A makes the color opaque, though `a` is B's and may be less than 1. A second `Premult`
 after it then passes. To avoid that, stack `a` too, as `Over` does.
 
+### Display encodings
+If your pipeline's conversions to sRGB or Rec. 709 throw away all that's brighter than white, say so
+once, in the table. Not every pipeline's do, so the common table has no such line.
+
+    encodings linear srgb rec709 logc
+    display srgb rec709
+
+A `display` line names one or more encodings from earlier `encodings` lines, or else the table is
+refused. It may stand wherever an `encodings` line may, and holds for the whole table. There may be
+several, and a name may be repeated.
+
+A node *converts a channel for display* if it produces a display encoding for it, and the channel's
+first layer has an encoding that isn't one, known or not. What the node expects doesn't matter. The
+channel is then clipped at that node:
+
+    shot.graph:5: highlights lost at preview (Write)
+      in.rgb was clipped at view (line 4), but should be intact
+      reaches preview (line 5)
+
+As with any other clip, `highlights=any` allows it, and `accept highlights=clipped since=view` with
+a reason signs it off. **It stays clipped if it's converted back,** since the highlights are gone.
+
+Converting to any other encoding makes no new clip, and nor does going from one display encoding to
+another. A channel that's new, as from a `Read`, still needs `highlights=clipped`.
+
 [NOTES.md](NOTES.md) has the finer rules.
 
 ## What's proved and what's tested
@@ -159,9 +185,12 @@ The checker reads the two files, and turns each node into one step for each chan
 - The step that's named as the beginning of such a state set it, and is on the channel's own branch.
   The channel has had that state ever since, and didn't have it just before. A remark on an encoding
   or an alpha state starts with that state and that step's node.
-- A channel is clipped just when its step clips, or one of its layers was clipped. So no conversion
-  restores highlights. The search for the clips to name finds just those that go into the channel,
-  and at least one if it's clipped.
+- A channel is clipped just when its step clips it or converts it for display, or one of its layers
+  was clipped. So no conversion restores highlights. The search for the clips to name finds just
+  those that go into the channel, and at least one if it's clipped.
+- A channel that's intact in a display encoding has never been in any other kind, going back through
+  its first layers. Which encodings are for display changes no channel's encoding or alpha state, or
+  where those began.
 - A step has a mismatch just when an input isn't what it expects or its layers disagree. Unknown
   encodings and opaque color aren't compared. Whether it counts as between layers, as a repeated
   conversion or as neither is proved too.
@@ -206,19 +235,20 @@ The proofs say nothing about a run that panics, runs out of memory or is ended b
   that's reported of alpha.
 - Which of a node's findings share a problem, the order of those problems, and their wording: the
   title, which remarks and channels are listed, the lists of clips and outputs, and the last line.
+- That `display` lines change nothing in the report's paragraphs on encodings and alpha.
 - That the report marks a problem as accepted just when that search says so, and gives the reasons
   and the stale lines that it found.
 
-For the last four, whole reports are compared with an independent model's, byte for byte. The
+For the last five, whole reports are compared with an independent model's, byte for byte. The
 graphs are generated, with their lines in any order, from every operation of the common table and
 from generated operations. Every pair of 18 sample table lines is tried too, and every pair from a
 list of those that bear on opacity. Accept lines are drawn from what the model reports, and then
-changed or left out.
+changed or left out. Display encodings are drawn too, and tried on every pair of conversions.
 
 A script checks a graph of 100,000 nodes, which takes about half a second, and another checks that
-50,000 accept lines don't make one that large much slower. Each output, and each node where
-highlights are lost, costs another pass over the graph, so one that large with thousands of them can
-take minutes.
+50,000 accept lines don't make one that large much slower. A third has 50,000 conversions for
+display. Each output, and each node where highlights are lost, costs another pass over the graph, so
+one that large with thousands of them can take minutes.
 
 **Checked as it runs:** that a node comes after its inputs, that a step reads only earlier steps,
 and that each channel that lost highlights has had its clips looked up. A bug there would end the
