@@ -171,52 +171,62 @@ another. A channel that's new, as from a `Read`, still needs `highlights=clipped
 [NOTES.md](NOTES.md) has the finer rules.
 
 ## What's proved and what's tested
-The checker reads the two files, and turns each node into one step for each channel. A step has
+The checker reads the two files, and turns each node into one *step* for each channel. A step has
 *layers*, which go into its result, and *guides* such as a mask, which only steer it.
 
-**Proved, for any steps:**
-- A channel has the encoding that its step produces, or else its first layer's, and a new one is
-  unknown. It has the alpha state that its step produces, or else that of the first layer that
-  decides its opacity, and a new one is straight. A guide's own state changes neither.
-- There are two exceptions, where the layers would make color opaque. If the step has new alpha and
-  produces no alpha state, the color is straight. So color with new alpha is opaque only if its step
-  produces `alpha=opaque`. If the step keeps opaque color and has no new alpha, the color stays
-  opaque, whatever the step produces.
-- The step that's named as the beginning of such a state set it, and is on the channel's own branch.
-  The channel has had that state ever since, and didn't have it just before. A remark on an encoding
-  or an alpha state starts with that state and that step's node.
-- A channel is clipped just when its step clips it or converts it for display, or one of its layers
-  was clipped. So no conversion restores highlights. The search for the clips to name finds just
-  those that go into the channel, and at least one if it's clipped.
-- A channel that's intact in a display encoding has never been in any other kind, going back through
-  its first layers. Which encodings are for display changes no channel's encoding or alpha state, or
-  where those began.
-- A step has a mismatch just when an input isn't what it expects or its layers disagree. Unknown
-  encodings and opaque color aren't compared. Whether it counts as between layers, as a repeated
-  conversion or as neither is proved too.
-- An unknown encoding is a finding at the step where it's new to a channel, and at one that expects
-  it of a channel that doesn't have it, and nowhere else. A shot always has a problem if a delivered
-  output depends on a channel whose encoding is unknown.
-- Every mismatch that a delivered output depends on is a finding, with exactly those outputs, and no
-  other mismatch is.
-- Each finding is in just one of the report's problems or notes, under its own node. Only one at a
-  disabled node that reaches no output may be left out. Each problem or note is written once, in
-  the order of the graph's lines.
+The proofs are about those steps. **Reading the files and turning them into the right steps is only
+tested, and so is most of the report's wording.** A mistake there could still call a bad shot clean.
 
-**Proved, for any steps and any accept lines:**
-- A shot passes only if each clip and each broken expectation that reaches an output is named by a
-  line that allows that node and those outputs. A delivered unknown encoding always fails it.
-- A problem is listed whether or not it's accepted, with the same title, remarks and outputs.
-- A problem's clips, wrong states and differing layers are all found, and nothing else is. Given
-  those, the search through the accept lines follows the rules above exactly: which lines match,
-  whether they accept it, and which lines have matched nothing so far.
+**Proved of each channel's state:**
+- A channel has the encoding that its step produces, or else its first layer's. A new channel with
+  none stated is unknown.
+- It has the alpha state that its step produces, or else its layers'. They give opaque color if all
+  are opaque, or if an opaque one covers the rest. Otherwise the first that isn't opaque decides. A
+  new channel with none stated is straight.
+- There are two exceptions, both for opaque color. New alpha makes it straight, unless the step
+  produces an alpha state. Without new alpha, `keeps opaque` keeps it opaque, whatever is produced.
+- A guide's own state never passes to the result.
+- The node that's named as the beginning of an encoding or an alpha state did set it, and the
+  channel has had it ever since. Where layers are combined, only the one that gave the state is
+  followed back.
+- A channel is clipped just when its step clips it or converts it for display, or one of its layers
+  was clipped. So no conversion restores highlights. The search for a channel's clips finds all that
+  went into it, and no others.
+- A channel that's intact in a display encoding has only ever been in display encodings, going back
+  through its first layers.
+- `display` lines change no channel's encoding or alpha state, or where those began.
+
+**Proved of what's reported:**
+- A step has a mismatch just when an input isn't what it expects, or its layers differ in encoding
+  or alpha state. Unknown encodings and opaque color aren't compared. Whether the mismatch counts as
+  layers that differ, a repeated conversion or neither is proved too.
+- Every mismatch that a delivered output depends on is found, with exactly those outputs, and no
+  other mismatch is.
+- An unknown encoding is found where it's new to a channel, or is expected of a channel that doesn't
+  have it, and nowhere else. If a delivered output depends on it, the shot fails, whatever its
+  accept lines.
+- Each thing that's found is in just one problem or note, under its own node. Only a disabled source
+  that reaches no output may be left out. Each problem or note is written once, in the order of the
+  graph's lines.
+
+**Proved of accept lines:**
+- If an input isn't what its node expects, and that reaches an output, the shot passes only if an
+  accept line names that state and its beginning, and allows that node and those outputs. Where
+  intact highlights are expected, that goes for each clip. Other clips need no line.
+- A problem is listed whether or not it's accepted. Its title, remarks and outputs are written by
+  the same code either way.
+- The search through the accept lines follows [the rules above](#accepting-a-deliberate-mismatch)
+  exactly: which lines match a problem, whether they accept it, and which have matched nothing.
+- Layers that differ have a gap. The search judges them rightly, but that the shot then fails when
+  it should is proved only for a graph with no accept lines. With any, it's only tested.
 
 **Proved of the command:**
-- There's a report only if both files were read and accepted, and the shot has an output. Otherwise
-  the exit code is 2, and nothing goes to standard output.
+- There's a report only if both files were read and neither was refused, and the shot has an output.
+  Otherwise the exit code is 2, and nothing goes to standard output.
 - If there's a report, it's printed whole, or else the exit code is 3. Once it's printed, the code
-  is 1 if it counts a problem, and 0 if it doesn't. It's 0 if no delivered output depends on a
-  mismatch or an unknown encoding, and with no accept lines it's 0 only then.
+  is 1 if it counts a problem, and 0 if it doesn't.
+- A shot has no problem if no delivered output depends on a mismatch or an unknown encoding. With no
+  accept lines, it has one otherwise.
 - Every enabled node whose operation delivers is checked as an output, and no other node is.
 - A disabled node that has a main input passes on that very image, and adds no step or output.
 
@@ -233,11 +243,11 @@ The proofs say nothing about a run that panics, runs out of memory or is ended b
   given its mask. Shots of the common operations are rendered, to see that no transparent image
   passes as opaque. Disabling a `Premult` or an `Unpremult` on opaque color has to change nothing
   that's reported of alpha.
-- Which of a node's findings share a problem, the order of those problems, and their wording: the
+- Which of a node's mismatches share a problem, the order of those problems, and their wording: the
   title, which remarks and channels are listed, the lists of clips and outputs, and the last line.
 - That `display` lines change nothing in the report's paragraphs on encodings and alpha.
-- That the report marks a problem as accepted just when that search says so, and gives the reasons
-  and the stale lines that it found.
+- That the report marks a problem as accepted just when the search through the accept lines says so,
+  and gives the reasons and the stale lines that it found.
 
 For the last five, whole reports are compared with an independent model's, byte for byte. The
 graphs are generated, with their lines in any order, from every operation of the common table and
