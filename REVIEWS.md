@@ -86,3 +86,56 @@ And two smaller things:
 - A reason ends at ` #` without warning: `because see note #12 from the client` prints `see note`.
 - Time grows with nodes times clipped outputs, as README.md says. 5,000 nodes with 100 of them took
   0.1 s, 20,000 with 500 took 1.3 s, and 100,000 with 2,000 took 44 s.
+
+## 2027-01-09, second review, at bb17f1d
+No new bug. The three above are still there. As before, each input is run with
+examples/common.table, plus any lines that are shown.
+
+**Tried, where the first review didn't look:**
+- 6,000 random shots of generated operations, some of which deliver, and up to three `Write`s
+  each. Reports held up when I turned a table's words into `$settings`, moved its `fades` and
+  `keeps opaque` lines, put an operation that does nothing before every input, put a second copy of
+  the shot in the file, and checked each output alone.
+- Random accept lines on those shots, with `at` and `for` lists, judged from the printed report
+  alone. The reasons, the stale lines and the verdicts agreed. I left out a verdict that turned on
+  which channel each differing layer went into.
+- The command line: `-`, `--`, too many files, odd file names, `..` through a link, and closed
+  streams. Inputs and encodings named like keywords, the names given for a loop, and two files
+  joined with a BOM between them.
+- broken.graph, and its table, cut short at every byte. None of those passed.
+- Size: 8,000 outputs with a `for` line each, 50,000 accepted clips in one problem, 50,000 nodes that
+  each read their input twice, a table of 50,000 operations, and merges of 1,000 layers. None took
+  much over a second.
+
+### For the owner to decide
+I tried each of these. They follow the written rules, but could hurt a user.
+
+These let a doubtful shot pass:
+- **`from=any` hides a double conversion.** A `logc` plate, two `Colorspace from=any to=linear` in a
+  row and a linear `Write` give 0 problems. Unlike an accept line, it leaves no trace in the report.
+- **The common `Dissolve` expects nothing.** Two straight images, dissolved and then multiplied, are
+  clean, though color from transparent pixels bleeds in. `Blur` and `Over` would report them.
+- **An output that attaches a matte itself.** With `mixes a from matte`,
+  `expects in.rgb alpha=premultiplied` and `delivers rgba`, an opaque plate is delivered with a matte
+  that it was never multiplied by. The same job in two nodes fails.
+- **An output's input that feeds nothing it delivers.** With `inputs in m`, `mixes a from m.r` and
+  `delivers rgb`, the table is allowed, and nothing on `m` can ever fail the shot. README.md doesn't
+  list this refusal, but it's so like bug 1 that the two are best settled together.
+- **A stack that takes `a` from one layer.** With `stacks rgb from B A` and `mixes a from A`, an
+  opaque B and a transparent A come out opaque, and two `Premult`s pass. README.md's example is only
+  of a stack with no line for `a`.
+- **A masked conversion counts as complete.** With `uses mask.a for rgb` and
+  `produces rgb encoding=logc`, a linear plate passes as `logc`, even where the mask held it back.
+- **Commenting out only an `operation` line** gives its rules to the operation above. Add
+  `# operation Constant` and `produces rgba encoding=linear` at the table's end, and `Dissolve` now
+  passes `logc` plates as linear.
+
+These fail a shot that may be fine, or point at the wrong place:
+- **A clip that's wholly hidden.** A clamped B under an opaque A, with no mask, gives
+  `highlights lost`, though none of B shows.
+- **One unknown name, reported twice.** Dissolve a linear B with an `aces` A, and follow it with
+  `Colorspace from=aces to=linear`. Both the `Read` and the `Colorspace` are reported. With B and A
+  swapped, only the `Read` is.
+- **`produces rgb encoding=any` and `expects in.rgb encoding=unknown` aren't refused,** though
+  README.md gives each word only to the other kind of line, and `produces rgb alpha=any` is. The node
+  that uses the operation is reported for an unknown encoding, and the table's line isn't named.
