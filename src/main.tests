@@ -472,3 +472,82 @@ test "a malformed display line is refused at its line" with scenarios {
     "encodings srgb\n{line}\nencodings p3\n{common}",
   )
 }
+
+test "accepting the first layer doesn't excuse another that differs from it" with scenarios {
+  graph = """
+    logo = Read encoding=srgb alpha=opaque
+    plate = Read encoding=logc alpha=opaque
+    lin = Colorspace in=plate from=logc to=linear disabled
+    mix = Dissolve B=logo A=lin
+    final = Write in=mix encoding=linear
+    ship = Read encoding=linear alpha=premultiplied
+    smoke = Read encoding=linear alpha=straight
+    haze = Dissolve B=ship A=smoke
+    element = Write in=haze encoding=linear
+    accept encoding=srgb since=logo at=mix at=final because the client likes it
+    accept alpha=premultiplied since=ship at=haze because it's a render
+    """
+
+  expected = """
+    shot.graph:4: layers differ in encoding at mix (Dissolve)
+      B.rgb is srgb since logo (line 1)
+      A.rgb is logc since plate (line 2)
+      reaches final (line 5)
+
+    shot.graph:5: accepted: wrong encoding at final (Write)
+      in.rgb is srgb since logo (line 1), but should be linear
+      reaches final (line 5)
+      because the client likes it (line 10)
+
+    shot.graph:8: layers differ in premultiplication at haze (Dissolve)
+      B.rgb is premultiplied since ship (line 6)
+      A.rgb is straight since smoke (line 7)
+      reaches element (line 9)
+
+    Checked 2 delivered outputs: 2 problems, 1 accepted.
+
+    """
+
+  expect_checked(graph, CommandResult { exit_code: 1, stdout: expected })
+}
+
+test "a layer needs no line of its own if it's first, or is what's expected" with scenarios {
+  graph = """
+    logo = Read encoding=srgb alpha=opaque
+    plate = Read encoding=linear alpha=opaque
+    intro = Dissolve B=logo A=plate
+    outro = Dissolve B=plate A=logo
+    title = Over B=logo A=plate
+    one = Write in=intro encoding=srgb
+    two = Write in=outro encoding=linear
+    three = Write in=title encoding=srgb
+    accept encoding=srgb since=logo at=intro at=outro at=title because the client likes it
+    accept encoding=linear since=plate at=intro because it's a short dissolve
+    """
+
+  expected = """
+    shot.graph:3: accepted: layers differ in encoding at intro (Dissolve)
+      B.rgb is srgb since logo (line 1)
+      A.rgb is linear since plate (line 2)
+      reaches one (line 6)
+      because the client likes it (line 9)
+      because it's a short dissolve (line 10)
+
+    shot.graph:4: accepted: layers differ in encoding at outro (Dissolve)
+      B.rgb is linear since plate (line 2)
+      A.rgb is srgb since logo (line 1)
+      reaches two (line 7)
+      because the client likes it (line 9)
+
+    shot.graph:5: accepted: layers differ in encoding at title (Over)
+      B.rgb is srgb since logo (line 1), but should be linear
+      A.rgb is linear since plate (line 2)
+      reaches three (line 8)
+      because the client likes it (line 9)
+
+    Checked 3 delivered outputs: 0 problems, 3 accepted.
+
+    """
+
+  expect_checked(graph, CommandResult { stdout: expected })
+}
