@@ -153,8 +153,28 @@ pub spec fn has_broken(broken: Set<Cause>, found: [Finding], flow: Flow, states:
 }
 
 pub spec fn is_broken_in(cause: Cause, finding: Finding, flow: Flow, states: [State]) -> Bool {
-  flow.steps.get(finding.step) is some(step)
-    and any tap in step.layers + step.guides { breaks(cause, tap, finding.fault, flow, states) }
+  step = flow.steps.get(finding.step) else return false
+  (any tap in step.layers + step.guides { breaks(cause, tap, finding.fault, flow, states) })
+    or (is_between_layers(finding) and is_stray(cause, step, finding.fault, flow, states))
+}
+
+// Whether the cause is in a layer that has neither the first's state, nor the one that's expected
+// of it. Unknown encodings and opaque color don't count as first.
+pub spec fn is_stray(cause: Cause, step: Step, fault: Fault, flow: Flow, states: [State]) -> Bool {
+  if not step.reads_only_before(states.size) { return false }
+  any layer in step.layers {
+    is_cause_in(cause, states[layer.from], fault, flow) and match cause.quality {
+      :encoding(found) => layer.expects.encoding != :known(found)
+        and step.layers.first_where(other => states[other.from].encoding.value is :known(_))
+          is some(first)
+        and states[first.from].encoding.value != :known(found)
+      :alpha(found) => layer.expects.alpha != found
+        and step.layers.first_where(other => states[other.from].alpha.value != :opaque)
+          is some(first)
+        and states[first.from].alpha.value != found
+      :clipped => false
+    }
+  }
 }
 
 // Whether the cause is in the tap's channel, and goes against what's expected of that.

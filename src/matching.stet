@@ -210,8 +210,8 @@ pub spec fn stays_within(line: Accept, outputs: [NodeId]) -> Bool {
   line.outputs.is_empty() or every output in outputs { line.outputs.has(output) }
 }
 
-// Whether each clip and each broken expectation in the finding has a line that names it, and that
-// allows this node and all these outputs. That's never so of an unknown encoding.
+// Whether each clip, broken expectation and stray layer in the finding has a line that names it,
+// and that allows this node and all these outputs. That's never so of an unknown encoding.
 pub spec fn is_signed_off(finding: Finding, lines: [Accept], flow: Flow, states: [State]) -> Bool {
   step = flow.steps.get(finding.step) else return false
   finding.fault != :unknown_encoding and every cause: Cause {

@@ -21,6 +21,7 @@ data Mistake {
   title: Text,
   remark: Remark,
   is_layer: Bool = false,
+  is_expected: Bool = false,  // Whether it has the very state that the node wants of it.
 }
 
 data Pixels {
@@ -204,8 +205,7 @@ fn Custom.wanted_use(self, input: Input, band: Band, inputs: Inputs) -> Use {
       :expects_space(of, bands, space) if of == input and @covers(bands, band) => {
         used.space = space.map(word => @space_of(word))
       }
-      :expects_multiplied(of, bands, state)
-          if of == input and @covers(bands, band) and band != :a => {
+      :expects_multiplied(of, bands, state) if of == input and @covers(bands, band) => {
         used.multiplied = state.map(word => @multiplied_of(word))
       }
       :expects_highlights(of, bands, is_needed) if of == input and @covers(bands, band) => {
@@ -297,7 +297,7 @@ pub fn does_read(custom: Custom, input: Input, bands: Word<Bands>) -> Bool {
 }
 
 fn wanting(used: Use, space: Space?, multiplied: Multiplied) -> Use {
-  Use { ..used, space, multiplied: if used.band == :a { none } else { multiplied } }
+  Use { ..used, space, multiplied }
 }
 
 fn mistakes_in(node: Int, spoils: Band, made: Recipe) -> List<Mistake> {
@@ -325,6 +325,7 @@ fn mistakes_in(node: Int, spoils: Band, made: Recipe) -> List<Mistake> {
         title: "layers differ in encoding",
         remark: used.remark(said, gives),
         is_layer,
+        is_expected: used.space == found.space,
       }
 
       if used.space is some(wanted) and wanted.is_listed() and wanted != found.space {
@@ -354,9 +355,10 @@ fn mistakes_in(node: Int, spoils: Band, made: Recipe) -> List<Mistake> {
         title: "layers differ in premultiplication",
         remark: used.remark(said, gives),
         is_layer,
+        is_expected: used.multiplied == found.multiplied,
       }
 
-      if used.multiplied is some(wanted) and wanted != found.multiplied {
+      if used.band != :a and used.multiplied is some(wanted) and wanted != found.multiplied {
         wrong = Mistake { ..differ, remark: used.remark("{said}, but should be {wanted}", gives) }
         mistakes.push(
           if states_differ {
@@ -561,9 +563,15 @@ fn is_accepted(mistakes: [Mistake], matching: [Signoff]) -> Bool {
   mistakes.all(mistake => mistake.kind != :unknown)
     and left.all(mistake => not mistake.remark.text.contains("should be"))
     and layers.all(one => layers.all(other => {
-      one.spoils != other.spoils or one.remark.gives[0].0 == other.remark.gives[0].0
+      one.spoils != other.spoils or one.state() == other.state()
     }))
+    and layers.all(layer => {
+      first = mistakes.first_where(other => other.is_layer and other.spoils == layer.spoils)
+      layer.is_expected or first.map(other => other.state()) == layer.state()
+    })
 }
+
+fn Mistake.state(self) -> Text { @remark.gives[0].0 }
 
 pub data Expected { text: Text, problem_count: Int, accepted_count: Int, note_count: Int }
 

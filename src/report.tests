@@ -666,12 +666,22 @@ test "matches a plain model, for any choice of layers to accept" {
   set_time_limit(120s)
   mixing: List<Rule> = each(
     [:combines(:setting, main_input, [side_input, mask_input], false)],
+    [:combines(:setting, mask_input, [side_input, main_input], false)],
+    [:combines(:written(:r), side_input, [main_alpha], false)],
     [
       :combines(:written(:r), main_input, [side_input], false),
       :combines(:written(:ga), mask_input, [side_input], true),
     ],
   )
-  expecting: List<Rule> = each([], [:expects_space(:mask, :written(:ga), :written(:linear))])
+  expecting: List<Rule> = each(
+    [],
+    [:expects_space(:mask, :written(:ga), :written(:linear))],
+    [:expects_space(:main, :setting, none), :expects_multiplied(:main, :setting, none)],
+    [
+      :expects_space(:main, :setting, :written(:linear)),
+      :expects_multiplied(:main, :setting, :written(each(:premultiplied, :straight))),
+    ],
+  )
   (space, multiplied) = each(
     (Space.linear, Multiplied.opaque),
     (:logc, :straight),
@@ -752,6 +762,7 @@ fn own_operation(
 }
 
 const main_input = Source { input: :main, bands: none }
+const main_alpha = Source { input: :main, bands: :written(:a) }
 const side_input = Source { input: :side, bands: none }
 const mask_input = Source { input: :mask, bands: none }
 
