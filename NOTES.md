@@ -25,6 +25,8 @@
     remarks and outputs.
 12. A graph with no accept lines gets the answer that it got before there were any.
 13. A `display` line changes nothing that's reported about encodings or premultiplication.
+14. Layers that differ are never accepted while an uncovered one has neither the first's state nor
+    the expected one.
 
 ## Other rules
 - An unknown encoding that reaches no delivered output is a note, which doesn't fail the check.
@@ -72,8 +74,11 @@
   inside a word.
 - A `for` list that names only disabled outputs allows none, so its line is stale.
 - A line that matches a problem isn't stale, even if that problem is only partly covered.
-- Layers that aren't covered have to agree within each channel of the result, and not from one
-  channel to the next. A channel that reaches no output doesn't count.
+- Layers that aren't covered are compared, with each other and with the first, within each channel
+  of the result, and not from one channel to the next. A channel that reaches no output doesn't
+  count.
+- A layer that's a channel `a` has the very alpha state that's expected of it only if that's
+  `premultiplied`, though it meets the others too.
 - Each count in the last line has commas between its thousands, as in `3,400 accepted`.
 - Channel `a` is clipped by a conversion for display just as color is, and so is a disabled source's
   missing image.

@@ -62,9 +62,15 @@ deliver. Disabled nodes may be named.
 A line *matches* a problem that's at one of its `at` nodes, reaches no output outside its `for`
 list, and has a remark that gives its state and its `since` node. It *covers* that state from that
 node, in that problem. A problem is *accepted* if every clip that it names is covered, so is every
-state that "should be" something else, and the layers that aren't covered agree. Several lines may
-share the work. A problem that's only partly covered is reported as usual, and an unknown encoding
-is never accepted.
+state that "should be" something else, and so is every stray layer, and the layers that aren't
+covered agree. Several lines may share the work. A problem that's only partly covered is reported as
+usual, and an unknown encoding is never accepted.
+
+Where layers differ, one is *stray* if it has neither the first layer's state, nor the very state
+that the node expects of it. `any` isn't a state. Layers of unknown encoding are left out when
+comparing encodings, and opaque ones when comparing alpha, also in finding the first. So if an sRGB
+logo is B and a linear plate is A, the plate needs a line of its own at a `Dissolve`, but not at an
+`Over`, which expects linear.
 
     shot.graph:3: accepted: wrong encoding at look (Grade)
       in.rgb is acescct since tolog (line 2), but should be linear
@@ -213,12 +219,14 @@ tested, and so is most of the report's wording.** A mistake there could still ca
 - If an input isn't what its node expects, and that reaches an output, the shot passes only if an
   accept line names that state and its beginning, and allows that node and those outputs. Where
   intact highlights are expected, that goes for each clip. Other clips need no line.
+- Where layers differ, and that reaches an output, the same goes for each stray layer.
 - A problem is listed whether or not it's accepted. Its title, remarks and outputs are written by
   the same code either way.
 - The search through the accept lines follows [the rules above](#accepting-a-deliberate-mismatch)
   exactly: which lines match a problem, whether they accept it, and which have matched nothing.
-- Layers that differ have a gap. The search judges them rightly, but that the shot then fails when
-  it should is proved only for a graph with no accept lines. With any, it's only tested.
+- There's one gap. Uncovered layers may disagree though none of them is stray, if the node expects
+  one to differ from the first. The search judges those rightly, but that the shot then fails is
+  proved only for a graph with no accept lines. With any, it's only tested.
 
 **Proved of the command:**
 - There's a report only if both files were read and neither was refused, and the shot has an output.

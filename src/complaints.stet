@@ -1,5 +1,5 @@
 // What a problem's remarks say, and how much of that has to be covered for it to be accepted.
-import ./accepts { Cause }
+import ./accepts { Cause, Quality }
 import ./faults { Fault }
 import ./findings { Finding }
 import ./flow { Flow, NodeId, Step, Tap }
@@ -9,7 +9,7 @@ import ./tracing { State }
 pub data Complaint {
   node: NodeId,
   outputs: List<NodeId>,
-  // Each clip, and each state that should be something else.
+  // Each clip, each state that should be something else, and each stray layer's state.
   broken: Set<Cause> = Set(),
   // The states of the layers, for each channel of the result whose layers differ.
   mixes: List<List<Cause>> = [],
@@ -36,6 +36,7 @@ pub fn of(problem: Problem, clips: Clips, flow: Flow, states: [State]) -> Compla
     broken.extend(broken_at(step, fault, clips, flow, states))
 
     if fault is :encoding(:between_layers) | :alpha(:between_layers) {
+      broken.extend(strays(step, fault, flow, states))
       mixes.push(layer_causes(step, fault, flow, states))
     }
   }
@@ -69,6 +70,32 @@ fn layer_causes(step: Step, fault: Fault, flow: Flow, states: [State]) -> List<C
   claim are_layers_of(result, step, fault, flow, states)
 
   step.layers.filter_map(layer => cause_in(states[layer.from], fault, flow))
+}
+
+// The result takes the first layer's state, so nothing further on could notice another. A layer is
+// stray if it has neither that state, nor the one that its node expects of it.
+fn strays(step: Step, fault: Fault, flow: Flow, states: [State]) -> List<Cause> {
+  require step.reads_only_before(states.size)
+
+  claim every cause: Cause {
+    result.has(cause) == is_stray(cause, step, fault, flow, states)
+  }
+
+  leader = step.layers.first_where(layer => cause_in(states[layer.from], fault, flow) is not none)
+    else return []
+  first = cause_in(states[leader.from], fault, flow)
+  step.layers.filter_map(layer => {
+    cause = try cause_in(states[layer.from], fault, flow)
+    if cause.quality == first?.quality or is_expected(cause.quality, layer) { none } else { cause }
+  })
+}
+
+fn is_expected(quality: Quality, tap: Tap) -> Bool {
+  match quality {
+    :encoding(name) => tap.expects.encoding == :known(name)
+    :alpha(alpha) => tap.expects.alpha == alpha
+    :clipped => false
+  }
 }
 
 fn broken_by(tap: Tap, fault: Fault, clips: Clips, flow: Flow, states: [State]) -> List<Cause> {

@@ -213,6 +213,8 @@ pub spec fn stays_within(line: Accept, outputs: [NodeId]) -> Bool {
 // Whether each clip, broken expectation and stray layer in the finding has a line that names it,
 // and that allows this node and all these outputs. That's never so of an unknown encoding.
 pub spec fn is_signed_off(finding: Finding, lines: [Accept], flow: Flow, states: [State]) -> Bool {
+  opaque
+
   step = flow.steps.get(finding.step) else return false
   finding.fault != :unknown_encoding and every cause: Cause {
     if complaints.is_broken_in(cause, finding, flow, states) {

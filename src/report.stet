@@ -69,6 +69,13 @@ pub fn write(file_name: Str, shot: Shot, flow: Flow) -> Report {
   problem_count = blocks.count(block => block.standing == :problem)
   accepted_count = blocks.count(block => block.standing == :accepted)
   note_count = blocks.count(block => block.standing == :note)
+  prove if problem_count == 0 { blocks.all(block => block.standing != :problem) }
+  prove if problem_count == 0 {
+    every finding in findings.find(flow, states) {
+      finding.reaches.is_empty() or matching.is_signed_off(finding, shot.accepts, flow, states)
+    }
+  }
+
   var text = ""
   for done, block in blocks {
     invariant text.bytes == blocks[..done].flat_map(earlier => earlier.text.bytes)

@@ -185,7 +185,8 @@ fn Wiring.expectations(self) -> Expectations {
         )
       }
 
-      if channel == :a { expects.alpha = none }  // Only color is multiplied by transparency.
+      // Channel a counts as premultiplied, but meets any other alpha expectation too.
+      if channel == :a and expects.alpha != :premultiplied { expects.alpha = none }
     }
   }
 
