@@ -551,3 +551,64 @@ test "a layer needs no line of its own if it's first, or is what's expected" wit
 
   expect_checked(graph, CommandResult { stdout: expected })
 }
+
+test "fading only a premultiplied image's alpha is a problem, where its color is used"
+    with scenarios {
+  graph = """
+    ship = Read encoding=linear alpha=premultiplied
+    plate = Read encoding=linear alpha=opaque
+    fade = Grade in=ship channels=a
+    comp = Over B=plate A=fade
+    final = Write in=comp encoding=linear
+    divided = Unpremult in=ship
+    thin = Grade in=divided channels=a
+    ghost = Premult in=thin
+    both = Fade in=ghost
+    glowing = Additive in=both
+    matte = Grade in=ship channels=a
+    good = Over B=plate A=glowing mask=matte
+    other = Write in=good encoding=linear
+    """
+
+  more_operations = """
+    operation Fade
+      inputs in
+      fades rgba
+    operation Additive
+      inputs in
+      expects in.rgb alpha=any
+      fades a
+    """
+
+  expected = """
+    shot.graph:3: wrong premultiplication at fade (Grade)
+      in.rgb is premultiplied since ship (line 1), but should be straight
+      reaches final (line 5)
+
+    Checked 2 delivered outputs: 1 problem.
+
+    """
+
+  expect_checked(graph, CommandResult { exit_code: 1, stdout: expected }, common + more_operations)
+}
+
+test "a fade of a premultiplied image's alpha can be accepted" with scenarios {
+  graph = """
+    ship = Read encoding=linear alpha=premultiplied
+    fade = Grade in=ship channels=a
+    final = Write in=fade encoding=linear
+    accept alpha=premultiplied since=ship at=fade because it should glow
+    """
+
+  expected = """
+    shot.graph:2: accepted: wrong premultiplication at fade (Grade)
+      in.rgb is premultiplied since ship (line 1), but should be straight
+      reaches final (line 3)
+      because it should glow (line 4)
+
+    Checked 1 delivered output: 0 problems, 1 accepted.
+
+    """
+
+  expect_checked(graph, CommandResult { stdout: expected })
+}
