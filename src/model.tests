@@ -120,6 +120,7 @@ fn recipe(tool: Tool, band: Band, inputs: Inputs) -> Recipe {
       clips,
       fades: true,
     }
+    :grade(bands, _, _) if bands.has(:a) => Recipe { layers: [wanting(same, none, :straight)] }
     :saturation if is_color => Recipe {
       layers: colors.map(color => Use { ..color, space: :linear }),
     }
@@ -200,6 +201,7 @@ fn Custom.uses_of(self, source: Source, made: Band, inputs: Inputs) -> List<Use>
 
 fn Custom.wanted_use(self, input: Input, band: Band, inputs: Inputs) -> Use {
   var used = use_of(input.name, [inputs.main, inputs.side, inputs.mask][Int(input)], band)
+  if input == :main and @fades(:a) and not @fades(band) { used.multiplied = :straight }
   for rule in @lines() {
     match rule {
       :expects_space(of, bands, space) if of == input and @covers(bands, band) => {
@@ -216,6 +218,10 @@ fn Custom.wanted_use(self, input: Input, band: Band, inputs: Inputs) -> Use {
   }
 
   used
+}
+
+fn Custom.fades(self, band: Band) -> Bool {
+  @rules.any(rule => rule is :fades(bands) and @covers(bands, band))
 }
 
 fn Custom.covers(self, word: Word<Bands>, band: Band) -> Bool {

@@ -29,4 +29,32 @@ pub fn transparencies(drafts: [Draft]) -> List<F64> {
   images
 }
 
+// Returns each node's red, green and blue, if every source is white and no grade changes color.
+pub fn whites(drafts: [Draft]) -> List<List<F64>> {
+  through = transparencies(drafts)
+  var images = List<List<F64>>()
+  for position, draft in drafts {
+    alpha = 1.0 - through[position]
+    main = images.get(input_of(position, draft.main)) else []  // Only a source comes first.
+    side = images.get(input_of(position, draft.side)) else []
+    past_side = through[input_of(position, draft.side)]
+    past_mask = through[input_of(position, draft.mask)]
+    images.push(List.filled_by(3, at => match draft.tool {
+      :source(_, state, _) => if state == :premultiplied { alpha } else { 1.0 }
+      _ if draft.is_disabled() => main[at]
+      :premult => main[at] * alpha
+      :unpremult => main[at] / alpha
+      :saturation => (main[0] + main[1] + main[2]) / 3.0
+      :shuffle(red, green, blue) => (main + [alpha])[Int([red, green, blue][at])]
+      :over(is_masked) => {
+        blend(side[at] + main[at] * past_side, main[at], if is_masked { past_mask } else { 0.0 })
+      }
+      :dissolve => blend(main[at], side[at], 0.5)
+      else => main[at]
+    }))
+  }
+
+  images
+}
+
 fn blend(from: F64, to: F64, amount: F64) -> F64 { from * (1.0 - amount) + to * amount }

@@ -713,10 +713,10 @@ fn common_shot(middle: [Draft]) -> List<Draft> {
   ] + middle.filter(draft => draft.tool is not :custom(_))
 }
 
-// The report on a shot in which each node also goes to an output that wants opaque color.
-fn probed(nodes: [Draft]) -> Text {
-  probes =
-    drafts.lines_of(nodes).map(line => "probe{line} = Write in=n{line} encoding=any alpha=opaque\n")
+// The report on a shot in which each node also goes to an output that wants this alpha state.
+fn probed(nodes: [Draft], wanted: Multiplied = :opaque) -> Text {
+  probes = drafts.lines_of(nodes)
+    .map(line => "probe{line} = Write in=n{line} encoding=any alpha={wanted}\n")
   report_on("{drafts.graph_text(nodes)}\n{probes.join("")}", common).text
 }
 
@@ -736,6 +736,45 @@ test "an image that light gets through never passes as opaque" (middle: List<Dra
 
 fn alpha_remarks(text: Str) -> List<Str> {
   text.lines().filter(line => line.contains("straight") or line.contains("premultiplied"))
+}
+
+// Color that doesn't go with its alpha comes out too bright or too dark over a plate.
+fn expect_white_or_reported(middle: [Draft]) {
+  nodes = common_shot(middle)
+  lines = drafts.lines_of(nodes)
+  wanted: Multiplied = each(:premultiplied, :straight)
+  alpha_problems =
+    probed(nodes, wanted).split_text("\n\n").filter(block => not alpha_remarks(block).is_empty())
+  through = rendering.transparencies(nodes)
+  for position, color in rendering.whites(nodes) {
+    if alpha_problems.any(block => block.contains("probe{lines[position]} (line")) { continue }
+    white = if wanted == :premultiplied { 1.0 - through[position] } else { 1.0 }
+    expect color.all(value => (value - white).abs() < 1e-9)
+  }
+}
+
+test "white is delivered as white, unless a problem with alpha reaches it" (middle: List<Draft>) {
+  expect_white_or_reported(middle)
+}
+
+const alpha_tools: List<drafts.Tool> = [
+  :premult,
+  :unpremult,
+  :grade(:a, false, false),
+  :grade(:ga, true, false),
+  :keyer,
+  :copy_alpha(:a),
+  :shuffle(:a, :g, :b),
+  :over(true),
+  :dissolve,
+]
+
+// Drawn shots seldom get far without a problem, so this tries every pair, on either source.
+test "white is delivered as white or reported, after any two operations that bear on alpha" {
+  expect_white_or_reported([
+    Draft { tool: each(alpha_tools), main: each(1, 2), side: 2 },
+    Draft { tool: each(alpha_tools), side: each(2, 3), mask: 3 },
+  ])
 }
 
 test "a Premult or an Unpremult on opaque color might as well be disabled" (middle: List<Draft>) {
@@ -832,6 +871,7 @@ const opacity_rules: List<Rule> = [
   :creates(:written(:a)),
   :fades(:setting),
   :fades(:written(:rgb)),
+  :fades(:written(:ga)),
   :keeps_opaque,
   :uses(side_alpha, :setting),
   :produces_multiplied(:written(:r), :written(:opaque)),
@@ -853,6 +893,29 @@ test "matches a plain model, for any two lines that bear on opacity" {
       Draft { tool: own_operation(rules, is_masked: each(true, false)), main: 2, side: 1, mask: 3 },
       Draft { tool: :write(:linear, :opaque, :rgb, true) },
     ],
+    :linear,
+    0,
+  )
+}
+
+// Drawn operations seldom fade a, and then read or expect something of the color.
+test "matches a plain model, for any two lines beside a fade" {
+  lines: List<Rule> = [
+    :fades(:written(:r)),
+    :expects_multiplied(:main, :written(:r), none),
+    :expects_multiplied(:main, :setting, :written(:premultiplied)),
+    :expects_multiplied(:side, :setting, none),
+    :expects_space(:main, :setting, :written(:linear)),
+    :combines(:written(:r), side_input, [], false),
+    :combines(:written(:a), Source { input: :main, bands: :written(:r) }, [], false),
+    :produces_multiplied(:setting, :written(:premultiplied)),
+    :delivers(:written(:a)),
+  ]
+
+  fade: Rule = :fades(each(:written(:a), :written(:ga), :setting))
+  expect_model_report(
+    :linear,
+    [Draft { tool: own_operation([each(lines), fade, each(lines)]) }],
     :linear,
     0,
   )
