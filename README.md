@@ -114,7 +114,7 @@ same channel of the main input, and keeps its state. Declare a name before you u
 | `mixes rgb from B A` | The result combines these layers, which have to agree in encoding and alpha. `A` means the same channel of A, and `A.rg` means just those. With one layer, it's a copy. |
 | `stacks rgb from B A` | The same, but the result is opaque if any layer is, and not only if all are. If a mask steers it, only an opaque main input has that effect. |
 | `creates a` | These channels are new, and keep nothing of the input's state. |
-| `fades a` | The operation may lower these channels. Only `a` matters. |
+| `fades a` | The operation may lower these channels. If `a` is one, the main input's other channels are expected to be straight. |
 | `keeps opaque` | Color that would have come out opaque, but for the `produces` lines, stays opaque, unless the node gives it new alpha. Without this line, producing another alpha state ends opacity. |
 | `uses mask.a for rgb` | The input steers these channels. Its mismatches reach them, but its state doesn't. |
 | `delivers rgba` | These channels are a delivered output. |
@@ -144,6 +144,12 @@ unless the operation `produces` an alpha state for it. Color that wasn't opaque 
 **A change to `a` that the table doesn't show is missed.** So if your operation can lower `a`, say
 so with `fades`, as `Grade` does. That line and `keeps opaque` may stand anywhere among an
 operation's rules.
+
+**Write `fades rgba` for an operation that lowers color and alpha together.** Lowering only `a`
+leaves premultiplied color too bright. So a node that fades `a` expects `alpha=straight` of each
+color channel of its main input that it doesn't also fade. An `alpha` that its operation `expects`
+of that channel wins, even `any`. Otherwise it's like any expectation: opaque color meets it, it
+counts only if it reaches an output, and it can be accepted. No table is refused over it.
 
 **A stack that leaves out `a` is taken at its word.** With `stacks rgb from B A` and no line for
 `a`, an opaque A makes the color opaque, though `a` is B's and may be less than 1. A second `Premult`
@@ -251,13 +257,15 @@ The proofs say nothing about a run that panics, runs out of memory or is ended b
   given its mask. Shots of the common operations are rendered, to see that no transparent image
   passes as opaque. Disabling a `Premult` or an `Unpremult` on opaque color has to change nothing
   that's reported of alpha.
+- What a fade expects. The same shots are rendered from white sources, and each image has to come
+  out white unless a problem with alpha reaches it.
 - Which of a node's mismatches share a problem, the order of those problems, and their wording: the
   title, which remarks and channels are listed, the lists of clips and outputs, and the last line.
 - That `display` lines change nothing in the report's paragraphs on encodings and alpha.
 - That the report marks a problem as accepted just when the search through the accept lines says so,
   and gives the reasons and the stale lines that it found.
 
-For the last five, whole reports are compared with an independent model's, byte for byte. The
+For the last six, whole reports are compared with an independent model's, byte for byte. The
 graphs are generated, with their lines in any order, from every operation of the common table and
 from generated operations. Every pair of 18 sample table lines is tried too, and every pair from a
 list of those that bear on opacity. Accept lines are drawn from what the model reports, and then

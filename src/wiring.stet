@@ -95,14 +95,14 @@ fn Wiring.missing_step(self, channel: Channel) -> Step {
 
 // Returns a step for each channel. One that no rule mentions comes from the main input.
 fn Wiring.steps(self) -> List<Step> {
-  expectations = @expectations()
+  faded = @faded_channels()
+  expectations = @expectations(faded)
   var steps = Channel.all.map(channel => Step { node: @id, channel })
   if @operation.inputs.first() is some(main) {
     source = Source { input: main.name, channels: none }
     for edit step in steps { step.layers = @taps(source, step.channel, expectations) }
   }
 
-  var fades_alpha = false
   for rule in @operation.rules {
     for channel in @channels(rule.channels) {
       edit step = steps[Int(channel)]
@@ -121,9 +121,8 @@ fn Wiring.steps(self) -> List<Step> {
           step.layers = layers.map(layer => Tap { ..layer, covers: is_stack })
         }
         :creates => step.layers = []
-        :fades => if channel == :a { fades_alpha = true }
         :uses(source) => step.guides.append(@taps(source, channel, expectations))
-        :expects(_, _, _) | :delivers => {}
+        :expects(_, _, _) | :fades | :delivers => {}
       }
     }
   }
@@ -133,7 +132,7 @@ fn Wiring.steps(self) -> List<Step> {
   }
 
   matte = Int(Channel.a)
-  has_new_matte = fades_alpha or not @is_made_of_alpha(steps[matte])
+  has_new_matte = faded.has(:a) or not @is_made_of_alpha(steps[matte])
   for position in 0..matte {
     steps[position].has_new_alpha =
       has_new_matte or not has_inputs_of(steps[position], steps[matte])
@@ -170,8 +169,18 @@ fn uncover_if_masked(edit step: Step, main: Str) {
 // What's expected of each channel of each input.
 type Expectations = Map<(Text, Channel), Expectation>
 
-fn Wiring.expectations(self) -> Expectations {
+fn Wiring.expectations(self, faded: [Channel]) -> Expectations {
   var expectations: Expectations = Map()
+
+  // Premultiplied color would be too bright for a lower alpha. An `expects` line overrides this.
+  if faded.has(:a) and @operation.inputs.first() is some(main) {
+    for channel in Channel.all {
+      if not faded.has(channel) {
+        expectations[(main.name, channel)] = Expectation { alpha: :straight }
+      }
+    }
+  }
+
   for rule in @operation.rules {
     :expects(input, conditions, _) = rule.action else continue
     for channel in @channels(rule.channels) {
@@ -202,6 +211,10 @@ fn Wiring.taps(self, source: Source, made: Channel, expectations: Expectations) 
     input: source.input,
     expects: expectations.get((source.input, channel)) else Expectation {},
   })
+}
+
+fn Wiring.faded_channels(self) -> List<Channel> {
+  @operation.rules.filter(rule => rule.action is :fades).flat_map(rule => @channels(rule.channels))
 }
 
 fn Wiring.delivered_channels(self) -> List<Channel> {
