@@ -612,3 +612,36 @@ test "a fade of a premultiplied image's alpha can be accepted" with scenarios {
 
   expect_checked(graph, CommandResult { stdout: expected })
 }
+
+test "a stack whose mask steers only a is opaque just if its main input is" with scenarios {
+  graph = """
+    ship = Read encoding=linear alpha=premultiplied
+    plate = Read encoding=linear alpha=opaque
+    held = Merge B=ship A=plate mask=ship
+    again = Premult in=held
+    final = Write in=again encoding=linear
+    under = Merge B=plate A=ship mask=ship
+    whole = Merge B=ship A=plate
+    mix = Dissolve B=under A=whole
+    harmless = Premult in=mix
+    other = Write in=harmless encoding=linear
+    """
+
+  merge = """
+    operation Merge
+      inputs B A mask?
+      stacks rgba from B A
+      uses mask.a for a
+    """
+
+  expected = """
+    shot.graph:4: multiplied or divided by alpha twice at again (Premult)
+      in.rgb is premultiplied since ship (line 1), but should be straight
+      reaches final (line 5)
+
+    Checked 2 delivered outputs: 1 problem.
+
+    """
+
+  expect_checked(graph, CommandResult { exit_code: 1, stdout: expected }, common + merge)
+}

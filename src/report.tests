@@ -184,6 +184,27 @@ test "a masked stack is opaque just if its main input is, wherever that's listed
   expect lines.is_empty() == is_opaque
 }
 
+test "a mismatch in a mask that steers only a doesn't reach the stack's color" {
+  expect reported(
+    [
+      "plate = Read encoding=linear alpha=opaque",
+      "roto = Colorspace in=plate from=linear to=srgb channels=a",
+      "comp = Merge B=plate A=plate mask=roto",
+      "color = Write in=comp encoding=linear channels=rgb",
+      "whole = Write in=comp encoding=linear",
+    ],
+    [
+      "operation Merge\ninputs B A mask\nstacks rgba from B A",
+      "uses mask.a for a\nexpects mask.a encoding=linear",
+    ],
+  )
+    == [
+      "g:3: wrong encoding at comp (Merge)",
+      "  mask.a is srgb since roto (line 2), but should be linear",
+      "  reaches whole (line 5)",
+    ]
+}
+
 test "a stack that leaves out its alpha is taken at its word" {
   expect reported(
     [
