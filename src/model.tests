@@ -418,7 +418,7 @@ fn has_own_alpha(color: Recipe, matte: Recipe) -> Bool {
 fn cook(node: Int, band: Band, made: Recipe, matte: Recipe, display: [Listed]) -> Pixels {
   var pixels = made.layers.first()?.pixels else new_pixels(node, :straight)
   is_masked = not Set.of(made.layers.map(layer => layer.input))
-    .has_all(Set.of(made.guides.map(guide => guide.input)))
+    .has_all(Set.of((made.guides + matte.guides).map(guide => guide.input)))
   is_stack = made.is_stack and not is_masked
   for layer in made.layers {
     is_opaque = pixels.multiplied == :opaque

@@ -895,6 +895,8 @@ const opacity_rules: List<Rule> = [
   :fades(:written(:ga)),
   :keeps_opaque,
   :uses(side_alpha, :setting),
+  :uses(side_alpha, :written(:a)),
+  :uses(mask_input, :written(:a)),
   :produces_multiplied(:written(:r), :written(:opaque)),
   :produces_multiplied(:setting, :written(:premultiplied)),
 ]

@@ -95,6 +95,18 @@ fn Wiring.missing_step(self, channel: Channel) -> Step {
 
 // Returns a step for each channel. One that no rule mentions comes from the main input.
 fn Wiring.steps(self) -> List<Step> {
+  // A layer other than the main input's covers a channel only if no mask could hold it back, either
+  // in that channel or in a.
+  claim if succeeds and @operation.inputs.first() is some(main) {
+    result.size == 4 and every step in result {
+      every layer in step.layers {
+        if layer.covers and layer.input != main.name {
+          every guide in step.guides + result[Int(Channel.a)].guides { is_layer(guide.input, step) }
+        }
+      }
+    }
+  }
+
   faded = @faded_channels()
   expectations = @expectations(faded)
   var steps = Channel.all.map(channel => Step { node: @id, channel })
@@ -240,4 +252,8 @@ spec fn is_output(graph: Shot, id: NodeId, operations_table: Table) -> Bool {
     and not node.is_disabled
     and operations_table.operations.get(node.operation) is some(operation)
     and any rule in operation.rules { rule.action is :delivers }
+}
+
+spec fn is_layer(input: Str, step: Step) -> Bool {
+  any layer in step.layers { layer.input == input }
 }
