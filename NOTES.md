@@ -27,6 +27,7 @@
 13. A `display` line changes nothing that's reported about encodings or premultiplication.
 14. Layers that differ are never accepted while an uncovered one has neither the first's state nor
     the expected one.
+15. If a mask steers `a`, only the main input can make a stack with transparent layers opaque.
 
 ## Other rules
 - An unknown encoding that reaches no delivered output is a note, which doesn't fail the check.
@@ -49,10 +50,9 @@
 - Expecting or producing an encoding that the table doesn't list is reported as an unknown encoding
   at that node, unless the channel arrives with that same name.
 - A new channel is unknown, straight and intact, apart from what its operation produces.
-- A stack has a mask if it `uses` a connected input that isn't one of its layers. The mask is never
-  assumed to let all of the stack through, even if it comes from an opaque image.
-- A stack that leaves out `a` is taken at its word. Its color is opaque if a layer is, even though
-  its `a` is the main input's.
+- A mask is never assumed to let all of a stack through, even if it comes from an opaque image.
+- A stack that leaves out `a` is taken at its word. Unless it's masked, its color is opaque if a
+  layer is, even though its `a` is the main input's.
 - Channel `a` meets any `alpha` expectation. If it's copied into color, it counts as premultiplied.
 - A node that delivers passes its main input on unchanged, so its own mismatches reach only itself,
   and any new alpha is only in the copy that it delivers.

@@ -112,7 +112,7 @@ same channel of the main input, and keeps its state. Declare a name before you u
 | `expects in.rgb PROPERTY=VALUE...` | What these channels of an input have to be. It's checked only on those that the operation passes on, mixes, stacks or uses. |
 | `produces rgb PROPERTY=VALUE...` | What these channels of the result become. |
 | `mixes rgb from B A` | The result combines these layers, which have to agree in encoding and alpha. `A` means the same channel of A, and `A.rg` means just those. With one layer, it's a copy. |
-| `stacks rgb from B A` | The same, but the result is opaque if any layer is, and not only if all are. If a mask steers it, only an opaque main input has that effect. |
+| `stacks rgb from B A` | The same, but the result is opaque if any layer is, and not only if all are. If it's masked, only an opaque main input has that effect. |
 | `creates a` | These channels are new, and keep nothing of the input's state. |
 | `fades a` | The operation may lower these channels. If `a` is one, the main input's other channels are expected to be straight. |
 | `keeps opaque` | Color that would have come out opaque, but for the `produces` lines, stays opaque, unless the node gives it new alpha. Without this line, producing another alpha state ends opacity. |
@@ -135,6 +135,9 @@ A table is refused, whether or not the graph uses the operation, if:
 The table gets the benefit of the doubt. Channels given by a `$setting` may be any, whatever the
 default. A line overrides nothing if the channels that it makes are a `$setting`, or if its inputs
 are all optional.
+
+A stacked channel is *masked* if it, or `a`, `uses` a connected input that isn't among that
+channel's layers. That affects only opacity: the mask's own mismatches reach just what it steers.
 
 A node gives a color channel *new alpha* if it fades `a`, if it creates `a`, or if any layer of its
 `a` is something other than channel `a` of an input among that color's own layers. Inputs that it
@@ -187,7 +190,8 @@ The checker reads the two files, and turns each node into one *step* for each ch
 *layers*, which go into its result, and *guides* such as a mask, which only steer it.
 
 The proofs are about those steps. **Reading the files and turning them into the right steps is only
-tested, and so is most of the report's wording.** A mistake there could still call a bad shot clean.
+tested, but for one rule on masks, and so is most of the report's wording.** A mistake there could
+still call a bad shot clean.
 
 **Proved of each channel's state:**
 - A channel has the encoding that its step produces, or else its first layer's. A new channel with
@@ -197,6 +201,8 @@ tested, and so is most of the report's wording.** A mistake there could still ca
   new channel with none stated is straight.
 - There are two exceptions, both for opaque color. New alpha makes it straight, unless the step
   produces an alpha state. Without new alpha, `keeps opaque` keeps it opaque, whatever is produced.
+- Only the main input can cover the rest if the step, or its node's step for `a`, has a guide from
+  an input that isn't among the step's layers.
 - A guide's own state never passes to the result.
 - The node that's named as the beginning of an encoding or an alpha state did set it, and the
   channel has had it ever since. Where layers are combined, only the one that gave the state is
@@ -253,10 +259,10 @@ The proofs say nothing about a run that panics, runs out of memory or is ended b
   sample lines. What's refused is also tried on that operation's nodes, to see that none reads it.
 - Turning the table's rules into steps, giving each node its inputs' images, and which channels an
   output delivers.
-- Which steps have new alpha or keep opaque color, and which layers of a stack can make it opaque,
-  given its mask. Shots of the common operations are rendered, to see that no transparent image
-  passes as opaque. Disabling a `Premult` or an `Unpremult` on opaque color has to change nothing
-  that's reported of alpha.
+- Which steps have new alpha or keep opaque color, and that a stack's layers do cover it where no
+  mask holds them back. Shots of the common operations are rendered, to see that no transparent
+  image passes as opaque. Disabling a `Premult` or an `Unpremult` on opaque color has to change
+  nothing that's reported of alpha.
 - What a fade expects. The same shots are rendered from white sources, and each image has to come
   out white unless a problem with alpha reaches it.
 - Which of a node's mismatches share a problem, the order of those problems, and their wording: the

@@ -139,15 +139,16 @@ fn Wiring.steps(self) -> List<Step> {
     }
   }
 
+  matte = Int(Channel.a)
   if @operation.inputs.first() is some(main) {
-    for edit step in steps { uncover_if_masked(edit step, main.name) }
+    matte_guides = steps[matte].guides
+    for edit step in steps { uncover_if_masked(edit step, matte_guides, main.name) }
   }
 
-  matte = Int(Channel.a)
   has_new_matte = faded.has(:a) or not @is_made_of_alpha(steps[matte])
   for position in 0..matte {
     steps[position].has_new_alpha =
-      has_new_matte or not has_inputs_of(steps[position], steps[matte])
+      has_new_matte or not are_among(steps[matte].layers, steps[position].layers)
     steps[position].keeps_opaque = @operation.keeps_opaque
   }
 
@@ -164,15 +165,15 @@ fn Wiring.is_made_of_alpha(self, step: Step) -> Bool {
     and step.layers.all(layer => layer.from == @inputs[layer.input][Int(Channel.a)])
 }
 
-// Whether each of the matte's layers comes from an input that's among the color's own layers.
-fn has_inputs_of(color: Step, matte: Step) -> Bool {
-  matte.layers.all(layer => color.layers.any(own => own.input == layer.input))
+// Whether each tap comes from the same input as one of the layers.
+fn are_among(taps: [Tap], layers: [Tap]) -> Bool {
+  taps.all(tap => layers.any(layer => layer.input == tap.input))
 }
 
-// An input that steers a stack without being in it is a mask. Where that holds the stack back, the
-// main input shows through, so no other layer can be relied on to cover the result.
-fn uncover_if_masked(edit step: Step, main: Str) {
-  if step.guides.all(guide => step.layers.any(layer => layer.input == guide.input)) { return }
+// An input that steers a stack or its alpha without being in it is a mask. Where that holds the
+// stack back, the main input shows through, so no other layer can be relied on to cover the result.
+fn uncover_if_masked(edit step: Step, matte_guides: [Tap], main: Str) {
+  if are_among(step.guides, step.layers) and are_among(matte_guides, step.layers) { return }
   for edit layer in step.layers {
     if layer.input != main { layer.covers = false }
   }
