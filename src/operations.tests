@@ -126,6 +126,33 @@ test "refuses an input whose lines are all overridden" {
   ]) == "2: `Op` never reads its input `spill`, since later lines override each one that names it"
 }
 
+test "refuses an output's expectation of channels that feed nothing it delivers" {
+  (expected, delivered) = each(("a", "rgb"), ("rgb", "a"))
+  expect operation_refusal([
+    "inputs in",
+    "expects in.{expected} encoding=linear",
+    "delivers {delivered}",
+  ]) == "4: `Op` never reads these channels of its input `in` for a channel that it delivers"
+}
+
+test "refuses an output's input that feeds nothing it delivers" {
+  line = each("mixes a from matte.r", "uses matte.r for a")
+  expect operation_refusal(["inputs in matte", "stacks rgb from in", line, "delivers rgb"])
+    == "2: `Op` never reads its input `matte` for a channel that it delivers"
+}
+
+test "an output reads what goes into, or steers, any channel that it may deliver" {
+  line = each("delivers a", "delivers $to", "mixes g from in.a matte", "uses in.a for r")
+  expect operation_refusal([
+    "inputs in matte",
+    "settings to=rgb",
+    "expects in.a encoding=linear",
+    "uses matte for ra",
+    "delivers rgb",
+    line,
+  ]) == "accepted"
+}
+
 // Something that a table may be refused for, and the line and the input that the refusal would
 // name.
 data Suspect { line: Int, input: drafts.Input, bands: Word<Bands> }
