@@ -98,6 +98,8 @@ pub fn Custom.lines(self) -> List<Rule> {
   })
 }
 
+pub fn Custom.is_output(self) -> Bool { @lines().any(rule => rule is :delivers(_)) }
+
 // A node. Its inputs count back from its place among the drafts, and `height` says how far down the
 // file it's written.
 pub data Draft {

@@ -241,6 +241,7 @@ fn Custom.multiplied_of(self, word: Word<Multiplied>) -> Multiplied {
 pub fn may_read(custom: Custom, input: Input, bands: Word<Bands>) -> Bool {
   lines = custom.lines()
   for made in Band.all {
+    if not custom.lets_out(delivered => may_cover(delivered, made)) { continue }
     if input == :main and may_cover(bands, made) and not overrides(lines, made) { return true }
     for position, rule in lines {
       sources: List<Source> = match rule {
@@ -262,6 +263,11 @@ pub fn may_read(custom: Custom, input: Input, bands: Word<Bands>) -> Bool {
   false
 }
 
+// Whether a channel of the result goes anywhere. All of them do, unless the operation delivers.
+fn Custom.lets_out(self, has_channel: fn(Word<Bands>) -> Bool) -> Bool {
+  not @is_output() or @lines().any(rule => rule is :delivers(bands) and has_channel(bands))
+}
+
 fn may_cover(word: Word<Bands>, band: Band) -> Bool {
   if word is :written(bands) { bands.has(band) } else { true }
 }
@@ -276,15 +282,14 @@ fn overrides(lines: [Rule], made: Band) -> Bool {
   })
 }
 
-// Leaves out the lines that a table would be refused for, which should make no difference to a
-// node.
+// Leaves out the lines that a table would be refused for. They should make no difference to a node,
+// apart from an output's notes on the channels that it doesn't deliver.
 pub fn without_unread(custom: Custom) -> Custom {
-  rules = custom.rules.filter(rule => if rule is :combines(_, first, more, _) {
-    ([first] + more).all(
-      source => source.input == :main or may_read(custom, source.input, :written(:rgba))
-    )
-  } else {
-    rule.subject().map(((input, bands)) => may_read(custom, input, bands)) else true
+  inputs = Input.all.filter(input => input == :main or may_read(custom, input, :written(:rgba)))
+  rules = custom.rules.filter(rule => match rule {
+    :combines(_, first, more, _) => ([first] + more).all(source => inputs.has(source.input))
+    :uses(source, _) => inputs.has(source.input)
+    else => rule.subject().map(((input, bands)) => may_read(custom, input, bands)) else true
   })
 
   Custom { ..custom, rules }
@@ -296,10 +301,26 @@ pub fn does_read(custom: Custom, input: Input, bands: Word<Bands>) -> Bool {
   blank = List.filled(4, new_pixels(0, :opaque))
   Band.all.any(band => {
     made = custom.recipe(band, Inputs { main: blank, side: blank, mask: blank })
-    (made.layers + made.guides).any(
-      used => used.input == input.name and custom.covers(bands, used.band)
-    )
+    custom.lets_out(delivered => custom.covers(delivered, band))
+      and (made.layers + made.guides).any(
+        used => used.input == input.name and custom.covers(bands, used.band)
+      )
   })
+}
+
+// Whether the operation's node fails a shot if it wants highlights in these channels of the input,
+// and they're clipped. This goes by a whole report, and by no rule about what's read.
+pub fn can_fail(custom: Custom, input: Input, bands: Word<Bands>) -> Bool {
+  rules =
+    custom.rules.filter(rule => rule.subject() is none) + [:expects_highlights(input, bands, true)]
+  clipped: List<Rule> = [:produces_highlights(:written(:rgba), true)]
+  nodes = [
+    Draft { tool: :custom(Custom { ..custom, is_source: true, rules: clipped }) },
+    Draft { tool: :custom(Custom { ..custom, rules }) },
+    Draft { tool: :write(:linear, :straight, :rgba, false) },
+  ]
+
+  report(nodes, [], []).text.contains("highlights lost")
 }
 
 fn wanting(used: Use, space: Space?, multiplied: Multiplied) -> Use {

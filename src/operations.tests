@@ -157,10 +157,11 @@ test "an output reads what goes into, or steers, any channel that it may deliver
 // name.
 data Suspect { line: Int, input: drafts.Input, bands: Word<Bands> }
 
-fn expect_model_refusal(custom: Custom) {
-  text = "encodings linear srgb logc\n{custom.table_text("Op")}"
+fn table_of(custom: Custom) -> Text { "encodings linear srgb logc\n{custom.table_text("Op")}" }
+
+fn suspects_in(custom: Custom) -> List<Suspect> {
   rules = custom.lines()
-  first_rule_line = text.lines().size - rules.size + 1
+  first_rule_line = table_of(custom).lines().size - rules.size + 1
   var suspects = custom.inputs()
     .filter(input => input != :main)
     .map(input => Suspect { line: 2, input, bands: :written(:rgba) })
@@ -169,8 +170,13 @@ fn expect_model_refusal(custom: Custom) {
     suspects.push(Suspect { line: first_rule_line + position, input, bands })
   }
 
-  unread = suspects.filter(suspect => not model.may_read(custom, suspect.input, suspect.bands))
-  _ = parse(text) catch e {
+  suspects
+}
+
+fn expect_model_refusal(custom: Custom) {
+  unread =
+    suspects_in(custom).filter(suspect => not model.may_read(custom, suspect.input, suspect.bands))
+  _ = parse(table_of(custom)) catch e {
     blamed = unread.first_where(
       suspect => e.line == suspect.line and e.message.contains("`{suspect.input}`")
     ) else panic("wrongly refused: {e.message}")
@@ -239,4 +245,48 @@ test "a table is refused just for what's never read, for any three lines and an 
     bands: none,
     is_masked: true,
   })
+}
+
+// A setting gets the benefit of the doubt, so a table that has one may be allowed for nothing.
+test "a table is allowed just if each input and expectation could fail some shot" {
+  set_time_limit(120s)
+  delivers: List<drafts.Rule> = each(
+    [],
+    [:delivers(:written(:rgb))],
+    [:delivers(:written(:a))],
+    [:delivers(:written(:r)), :delivers(:written(:a))],
+    [:delivers(:setting)],
+  )
+  lines = reading_rules + [:uses(side_input, :written(:a))]
+  rules = delivers + [
+    :expects_highlights(each(drafts.Input.all), :written(each(Bands.r, :a)), true),
+    each(lines),
+    each(lines),
+  ]
+
+  custom = Custom {
+    is_source: false,
+    rules,
+    space: none,
+    multiplied: none,
+    bands: none,
+    is_masked: true,
+  }
+
+  could_all_fail = suspects_in(custom).all(suspect => Bands.all.any(bands => {
+    [true, false].any(
+      is_masked => model.can_fail(
+        Custom { ..custom, bands, is_masked },
+        suspect.input,
+        suspect.bands,
+      )
+    )
+  }))
+
+  text = table_of(custom)
+  if could_all_fail or not text.contains("$") {
+    expect (refusal(text) == "accepted") == could_all_fail
+  }
+
+  expect_model_refusal(custom)
 }

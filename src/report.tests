@@ -485,7 +485,14 @@ fn report_on_drafts(nodes: [Draft], signoffs: [Signoff], display: [Listed] = [])
 }
 
 fn expect_same_as_model(nodes: [Draft], signoffs: [Signoff], display: [Listed] = []) {
-  expected = model.report(nodes, signoffs, display)
+  // The lines that an output is refused for could still give the model a note.
+  modeled = nodes.map(draft => if draft.tool is :custom(custom) and custom.is_output() {
+    Draft { ..draft, tool: :custom(model.without_unread(custom)) }
+  } else {
+    draft
+  })
+
+  expected = model.report(modeled, signoffs, display)
   found = report_on_drafts(nodes, signoffs, display)
   expect found.text == expected.text
   expect (found.problem_count, found.accepted_count, found.note_count)
