@@ -17,7 +17,8 @@
 6. A graph or a table that can't be understood is refused, and is never called clean.
 7. Color never stays opaque through a node that gives it new alpha, unless that node's operation
    produces `alpha=opaque`.
-8. A table is never refused for an `expects` line or an input that some node could read.
+8. A table is never refused for an `expects` line or an input that some node could read, or that
+   could fail some shot.
 9. A `Premult` or an `Unpremult` on opaque color never causes a premultiplication problem.
 10. An accept line excuses only what it names. Any other clip or broken expectation that would fail
     the shot without it still does, and so does an unknown encoding.

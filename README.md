@@ -132,9 +132,12 @@ A table is refused, whether or not the graph uses the operation, if:
   names it, or because later `mixes`, `stacks` or `creates` lines override, on every channel, all
   those that do.
 
+An operation that delivers reads only what goes into, or steers, a channel that it may deliver. So
+with `delivers rgb`, an `expects` line or an input that bears only on `a` is refused too.
+
 The table gets the benefit of the doubt. Channels given by a `$setting` may be any, whatever the
-default. A line overrides nothing if the channels that it makes are a `$setting`, or if its inputs
-are all optional.
+default, so `delivers $setting` may deliver any. A line overrides nothing if the channels that it
+makes are a `$setting`, or if its inputs are all optional.
 
 A stacked channel is *masked* if it, or `a`, `uses` a connected input that isn't among that
 channel's layers. That affects only opacity: the mask's own mismatches reach just what it steers.
@@ -257,6 +260,8 @@ The proofs say nothing about a run that panics, runs out of memory or is ended b
   and a typo in every word of a clean graph and of the common table. Refusals of what an operation
   never reads are compared with a model's, for generated operations and for every three of ten
   sample lines. What's refused is also tried on that operation's nodes, to see that none reads it.
+  For every two sample lines, with several choices of what's delivered, a table has to be allowed if
+  each input and `expects` line can fail a shot. With no `$setting`, it has to be refused otherwise.
 - Turning the table's rules into steps, giving each node its inputs' images, and which channels an
   output delivers.
 - Which steps have new alpha or keep opaque color, and that a stack's layers do cover it where no

@@ -62,7 +62,7 @@ pub fn parse(text: Str) -> Table {
   })
 
   for name, operation in parsed.operations {
-    readable = operation.readable_channels()
+    readable = operation.readable_channels(operation.result_channels())
     syntax.at_line(operation.line, () => operation.check_inputs(name, readable))
     operation.check_expectations(name, readable)
   }
@@ -223,9 +223,13 @@ fn Operation.check_inputs(self, name: Str, readable: InputChannels) {
 
   // Whatever was connected to an input that no rule reads would go unchecked.
   for position, input in @inputs {
-    if position == 0 or Channel.all.any(channel => readable.has((input.name, channel))) { continue }
+    if position == 0 or has_any(readable, input.name, Channel.all) { continue }
     if not @rules.any(rule => rule.action.has_source(input.name)) {
       refuse("`{name}` never mixes, stacks or uses its input `{input.name}`")
+    }
+
+    if has_any(@readable_channels(Channel.all), input.name, Channel.all) {
+      refuse("`{name}` never reads its input `{input.name}` for a channel that it delivers")
     }
 
     refuse(
@@ -238,12 +242,15 @@ fn Operation.check_inputs(self, name: Str, readable: InputChannels) {
 fn Operation.check_expectations(self, name: Str, readable: InputChannels) {
   for rule in @rules {
     :expects(input, _, line) = rule.action else continue
-    if not rule.channels.possible_channels().any(channel => readable.has((input, channel))) {
-      fail InputError {
-        line,
-        message: "`{name}` never passes on, mixes, stacks or uses these channels of its input `{input}`",
-      }
+    channels = rule.channels.possible_channels()
+    if has_any(readable, input, channels) { continue }
+    message = if has_any(@readable_channels(Channel.all), input, channels) {
+      "`{name}` never reads these channels of its input `{input}` for a channel that it delivers"
+    } else {
+      "`{name}` never passes on, mixes, stacks or uses these channels of its input `{input}`"
     }
+
+    fail InputError { line, message }
   }
 }
 
@@ -258,11 +265,26 @@ fn Action.has_source(self, input: Str) -> Bool {
 // Each is an input's name, and one of its channels.
 type InputChannels = Set<(Text, Channel)>
 
-// Has every channel that some node could pass on, mix, stack or use, whatever its settings and
-// whichever inputs it connects. Where there's doubt, a channel is included.
-fn Operation.readable_channels(self) -> InputChannels {
+fn has_any(readable: InputChannels, input: Str, channels: [Channel]) -> Bool {
+  channels.any(channel => readable.has((input, channel)))
+}
+
+// The channels of the result that may go anywhere. An operation that delivers hands on its main
+// input, so the rest of its result is thrown away.
+fn Operation.result_channels(self) -> List<Channel> {
+  Channel.all.filter(
+    channel => not @delivers() or @rules.any(rule => {
+      rule.action is :delivers and rule.channels.possible_channels().has(channel)
+    })
+  )
+}
+
+// Has every channel that some node could pass on, mix, stack or use for these channels of its
+// result, whatever its settings and whichever inputs it connects. Where there's doubt, a channel is
+// included.
+fn Operation.readable_channels(self, results: [Channel]) -> InputChannels {
   var readable: InputChannels = Set()
-  for made in Channel.all {
+  for made in results {
     for source in @possible_sources(made) {
       channels: List<Channel> = if source.channels is some(value) {
         value.possible_channels()
