@@ -301,6 +301,21 @@ test "a Premult doesn't get a disabled source reported again for its alpha" {
     ]
 }
 
+test "a Blur doesn't get a disabled source reported again for its alpha" {
+  expect reported([
+    "plate = Read disabled",
+    "soft = Blur in=plate",
+    "copy = Shuffle in=soft r=a",
+    "look = Grade in=copy",
+    "final = Write in=look encoding=linear",
+  ])
+    == [
+      "g:1: unknown encoding at plate (Read)",
+      "  rgba is missing, since a disabled source has no input to pass through",
+      "  reaches final (line 5)",
+    ]
+}
+
 test "`produces` ends opacity if there's new alpha, or no `keeps opaque`" {
   expect reported(
     [
