@@ -96,7 +96,7 @@ fn recipe(tool: Tool, band: Band, inputs: Inputs) -> Recipe {
       layers: [wanting(same, from, :straight)],
       space: to,
     }
-    :premult | :unpremult if not is_color => Recipe { layers: [own_alpha], keeps_opaque: true }
+    :premult | :unpremult if not is_color => Recipe { layers: [own_alpha] }
     :premult => Recipe {
       layers: [wanting(same, none, :straight)],
       guides: [own_alpha],
@@ -476,7 +476,7 @@ fn cook(node: Int, band: Band, made: Recipe, matte: Recipe, display: [Listed]) -
   multiplied = if band == :a { some(Multiplied.premultiplied) } else { made.multiplied }
 
   // Channel a is opaque here only if it comes from a missing image's.
-  is_kept = made.keeps_opaque and pixels.multiplied == :opaque
+  is_kept = (made.keeps_opaque or band == :a) and pixels.multiplied == :opaque
   if multiplied is some(state) and state != pixels.multiplied and not is_kept {
     pixels.multiplied = state
     pixels.multiplied_since = node

@@ -835,6 +835,36 @@ test "a Premult or an Unpremult on opaque color might as well be disabled" (midd
   expect alpha_remarks(found) == alpha_remarks(probed(without))
 }
 
+fn leaves_alpha_alone(tool: drafts.Tool) -> Bool {
+  match tool {
+    :source(_, _, _) | :premult | :unpremult | :keyer | :copy_alpha(_) | :custom(_) => false
+    :grade(bands, _, _) => not bands.has(:a)
+    else => true
+  }
+}
+
+// Each node's channel a is copied into red, so that the report says where its state began too.
+test "a node that leaves alpha alone is never blamed for an alpha state" (
+  middle: List<Draft>,
+  is_missing: [Bool; 2],
+) {
+  var nodes = common_shot(middle)
+  for position in 0..2 {
+    if is_missing[position] { nodes[position].disable() }
+  }
+
+  lines = drafts.lines_of(nodes)
+  probes = lines.map(line => {
+    "red{line} = Shuffle in=n{line} r=a\nprobe{line} = Write in=red{line} encoding=any alpha=opaque"
+  })
+
+  found = report_on("{drafts.graph_text(nodes)}\n{probes.join("\n")}", common).text
+  for position, draft in nodes {
+    if not leaves_alpha_alone(draft.tool) { continue }
+    expect alpha_remarks(found).all(remark => not remark.contains("since n{lines[position]} ("))
+  }
+}
+
 fn own_operation(
   rules: List<Rule>,
   is_source: Bool = false,
@@ -936,6 +966,27 @@ test "matches a plain model, for any two lines that bear on opacity" {
       Draft { tool: :source(:linear, main, false) },
       Draft { tool: :source(:linear, side, false) },
       Draft { tool: own_operation(rules, is_masked: each(true, false)), main: 2, side: 1, mask: 3 },
+      Draft { tool: :write(:linear, :opaque, :rgb, true) },
+    ],
+    :linear,
+    0,
+  )
+}
+
+test "matches a plain model, for any two lines that bear on a missing image's a" {
+  missing = Draft { tool: :source(:linear, :opaque, false), switch: 4 }
+  (main, side) = each((drafts.Back(1), drafts.Back(1)), (1, 2), (2, 1))
+  expect_model_report(
+    :linear,
+    [
+      missing,
+      Draft {
+        tool: own_operation([each(opacity_rules), each(opacity_rules)]),
+        main,
+        side,
+        mask: 2,
+      },
+      Draft { tool: :shuffle(:a, :g, :b) },
       Draft { tool: :write(:linear, :opaque, :rgb, true) },
     ],
     :linear,
