@@ -33,7 +33,8 @@
 ## Other rules
 - An unknown encoding that reaches no delivered output is a note, which doesn't fail the check.
 - A disabled source gives no image, and is reported only if a delivered output depends on it. All
-  four of its channels count as opaque, and `keeps opaque` keeps them so.
+  four of its channels count as opaque. Its `a` stays so as if every operation said `keeps opaque`:
+  until it's faded, created, taken from color, or mixed with an `a` that isn't opaque.
 - A shot with no delivered output is refused.
 - A state that's copied from another channel began where that channel got it. So after
   `Shuffle r=a`, the report names the source and not the `Shuffle`.

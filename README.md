@@ -267,7 +267,8 @@ The proofs say nothing about a run that panics, runs out of memory or is ended b
 - Which steps have new alpha or keep opaque color, and that a stack's layers do cover it where no
   mask holds them back. Shots of the common operations are rendered, to see that no transparent
   image passes as opaque. Disabling a `Premult` or an `Unpremult` on opaque color has to change
-  nothing that's reported of alpha.
+  nothing that's reported of alpha. No alpha state may be blamed on a node that leaves alpha alone,
+  even after a disabled source.
 - What a fade expects. The same shots are rendered from white sources, and each image has to come
   out white unless a problem with alpha reaches it.
 - Which of a node's mismatches share a problem, the order of those problems, and their wording: the

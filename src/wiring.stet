@@ -153,9 +153,9 @@ fn Wiring.steps(self) -> List<Step> {
   }
 
   // Alpha is the same as white that has been multiplied by it, should it be copied into color. Only
-  // a missing image's counts as opaque, and that's kept along with its color.
+  // a missing image's counts as opaque, and that lasts until it's faded or made anew.
   steps[matte].change.alpha = :premultiplied
-  steps[matte].keeps_opaque = @operation.keeps_opaque and not has_new_matte
+  steps[matte].keeps_opaque = not has_new_matte
   steps
 }
 
