@@ -1,18 +1,14 @@
 # Notes
 
 ## Open questions about the spec
-- Should a clip that's made for display end when the channel leaves its display encoding? The ticket
-  "Display encodings stop at white" says that it counts "while it's in a display encoding". SPEC.md
-  and rule 4 say that no later conversion restores highlights, and they're kept. So after linear to
-  `srgb` and back to linear, the color is still clipped at the first conversion. The way back makes
-  no clip of its own. An accept line can sign off a round trip that's harmless.
+None.
 
 ## Rules that must always hold
 1. Every mismatch that reaches a delivered output is reported, and no other mismatch is.
 2. A report names the node where each conflicting state really began.
 3. A disabled operation passes its main input through unchanged.
 4. Once highlights are clipped, no later conversion counts as restoring them. That goes for a clip
-   that's made by converting for display, too.
+   that's made by converting for display, too, even after the channel is converted back.
 5. An unknown encoding is reported once, at its source, and never passes as correct in silence.
 6. A graph or a table that can't be understood is refused, and is never called clean.
 7. Color never stays opaque through a node that gives it new alpha, unless that node's operation
@@ -24,7 +20,9 @@
     the shot without it still does, and so does an unknown encoding.
 11. Accept lines hide nothing: with or without them, the same mismatches are listed, with the same
     remarks and outputs.
-12. A graph with no accept lines gets the answer that it got before there were any.
+12. A graph with no accept lines gets the answer that it got before there were any, apart from the
+    fixes that the owner has allowed: to fades, masks of `a`, what an output reads, and a disabled
+    source's `a`.
 13. A `display` line changes nothing that's reported about encodings or premultiplication.
 14. Layers that differ are never accepted while an uncovered one has neither the first's state nor
     the expected one.

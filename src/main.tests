@@ -645,3 +645,24 @@ test "a stack whose mask steers only a is opaque just if its main input is" with
 
   expect_checked(graph, CommandResult { exit_code: 1, stdout: expected }, common + merge)
 }
+
+test "a clip that's made for display lasts after the channel is converted back" with scenarios {
+  graph = """
+    plate = Read encoding=linear alpha=opaque
+    view = Colorspace in=plate from=linear to=srgb
+    back = Colorspace in=view from=srgb to=linear
+    bloom = Glow in=back
+    final = Write in=bloom encoding=linear highlights=any
+    """
+
+  expected = """
+    shot.graph:4: highlights lost at bloom (Glow)
+      in.rgb was clipped at view (line 2), but should be intact
+      reaches final (line 5)
+
+    Checked 1 delivered output: 1 problem.
+
+    """
+
+  expect_checked(graph, CommandResult { exit_code: 1, stdout: expected }, with_display)
+}
