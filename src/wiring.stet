@@ -99,11 +99,8 @@ fn Wiring.steps(self) -> List<Step> {
   // in that channel or in a.
   claim if succeeds and @operation.inputs.first() is some(main) {
     result.size == 4 and every step in result {
-      every layer in step.layers {
-        if layer.covers and layer.input != main.name {
-          every guide in step.guides + result[Int(Channel.a)].guides { is_layer(guide.input, step) }
-        }
-      }
+      covers_only_unmasked(step.layers, step.guides, main.name)
+        and covers_only_unmasked(step.layers, result[Int(Channel.a)].guides, main.name)
     }
   }
 
@@ -173,6 +170,10 @@ fn are_among(taps: [Tap], layers: [Tap]) -> Bool {
 // An input that steers a stack or its alpha without being in it is a mask. Where that holds the
 // stack back, the main input shows through, so no other layer can be relied on to cover the result.
 fn uncover_if_masked(edit step: Step, matte_guides: [Tap], main: Str) {
+  claim step.guides == old step.guides
+  claim covers_only_unmasked(step.layers, step.guides, main)
+  claim covers_only_unmasked(step.layers, matte_guides, main)
+
   if are_among(step.guides, step.layers) and are_among(matte_guides, step.layers) { return }
   for edit layer in step.layers {
     if layer.input != main { layer.covers = false }
@@ -255,6 +256,9 @@ spec fn is_output(graph: Shot, id: NodeId, operations_table: Table) -> Bool {
     and any rule in operation.rules { rule.action is :delivers }
 }
 
-spec fn is_layer(input: Str, step: Step) -> Bool {
-  any layer in step.layers { layer.input == input }
+// Whether no layer but the main input's covers the result, if a guide's input isn't among them.
+spec fn covers_only_unmasked(layers: [Tap], guides: [Tap], main: Str) -> Bool {
+  (every layer in layers { not layer.covers or layer.input == main }) or every guide in guides {
+    any layer in layers { layer.input == guide.input }
+  }
 }
