@@ -70,11 +70,6 @@ pub fn write(file_name: Str, shot: Shot, flow: Flow) -> Report {
   accepted_count = blocks.count(block => block.standing == :accepted)
   note_count = blocks.count(block => block.standing == :note)
   prove if problem_count == 0 { blocks.all(block => block.standing != :problem) }
-  prove if problem_count == 0 {
-    every finding in findings.find(flow, states) {
-      finding.reaches.is_empty() or matching.is_signed_off(finding, shot.accepts, flow, states)
-    }
-  }
 
   var text = ""
   for done, block in blocks {

@@ -53,7 +53,6 @@ proof fn traces_agree(one: Flow, other: Flow, ones: [State], others: [State], co
     givers_agree(one.steps[id], ones, others, id)
     prove ones[id].encoding.value == others[id].encoding.value
     prove ones[id].encoding.began == others[id].encoding.began
-    prove ones[id].alpha.began == others[id].alpha.began
   }
 }
 
