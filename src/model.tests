@@ -402,7 +402,8 @@ fn mistakes_in(node: Int, spoils: Band, made: Recipe) -> List<Mistake> {
     }
 
     if used.needs_highlights and not found.clips.is_empty() {
-      gives: List<(Text, Int)> = found.clips.map(clip => ("highlights=clipped", clip))
+      gives: List<(Text, Int)> =
+        found.clips.keys().sorted().map(clip => ("highlights=clipped", clip))
       remark = used.remark("was clipped at {places(found.clips)}, but should be intact", gives)
       mistakes.push(Mistake {
         node,

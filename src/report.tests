@@ -522,6 +522,20 @@ test "matches a plain model" (first: Space, middle: List<Draft>, last: Space, he
   expect_model_report(first, middle, last, height)
 }
 
+test "matches a plain model, where channels come by the same clips in different orders" {
+  expect_model_report(
+    :linear,
+    [
+      Draft { tool: :clamp(:ga) },
+      Draft { tool: :clamp(:rgb) },
+      Draft { tool: :saturation },
+      Draft { tool: :dissolve, main: 2 },
+    ],
+    :linear,
+    0,
+  )
+}
+
 test "matches a plain model, with operations that a user wrote" (
   first: Space,
   middle: List<(Draft, Custom?)>,
