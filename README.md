@@ -62,15 +62,9 @@ deliver. Disabled nodes may be named.
 A line *matches* a problem that's at one of its `at` nodes, reaches no output outside its `for`
 list, and has a remark that gives its state and its `since` node. It *covers* that state from that
 node, in that problem. A problem is *accepted* if every clip that it names is covered, so is every
-state that "should be" something else, and so is every stray layer, and the layers that aren't
+state that "should be" something else and every stray layer (see below), and the layers that aren't
 covered agree. Several lines may share the work. A problem that's only partly covered is reported as
 usual, and an unknown encoding is never accepted.
-
-Where layers differ, one is *stray* if it has neither the first layer's state, nor the very state
-that the node expects of it. `any` isn't a state. Layers of unknown encoding are left out when
-comparing encodings, and opaque ones when comparing alpha, also in finding the first. So if an sRGB
-logo is B and a linear plate is A, the plate needs a line of its own at a `Dissolve`, but not at an
-`Over`, which expects linear.
 
     shot.graph:3: accepted: wrong encoding at look (Grade)
       in.rgb is acescct since tolog (line 2), but should be linear
@@ -87,6 +81,12 @@ log, or still clipped, at the next node.
 Combined layers take the first one's encoding and its beginning. So after two log plates are
 dissolved, a line that accepts log since the first plate accepts the whole mix. Clips are named one
 by one, and each needs its own line.
+
+Where layers differ, one is *stray* if it has neither the first layer's state, nor the very state
+that the node expects of it. `any` isn't a state. Layers of unknown encoding are left out when
+comparing encodings, and opaque ones when comparing alpha, also in finding the first. So if an sRGB
+logo is B and a linear plate is A, the plate needs a line of its own at a `Dissolve`, but not at an
+`Over`, which expects linear.
 
 ## The table
 Start from [examples/common.table](examples/common.table), and add your own operations.
