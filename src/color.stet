@@ -2,6 +2,9 @@
 
 pub type Channel = r | g | b | a
 
+// The channels that hold color.
+pub const rgb: [Channel; 3] = [:r, :g, :b]
+
 // An encoding is unknown if the table doesn't list its name, or if nobody named it.
 pub type Encoding = known(Text) | unknown(Text)
 

@@ -26,7 +26,8 @@ pub data Step {
   change: Change = Change {},
   // Whether it's color whose node gives it an alpha other than the one that came with its layers.
   has_new_alpha: Bool = false,
-  // Whether opaque color with no new alpha stays opaque, whatever alpha state the change has.
+  // Whether a channel that arrives opaque, and gets no new alpha, stays opaque whatever alpha state
+  // the change has. That's color under a `keeps opaque` line, or the a of a missing image.
   keeps_opaque: Bool = false,
 }
 

@@ -1,5 +1,5 @@
 // Turns a shot's nodes into steps, by applying the table's rules with each node's settings.
-import ./color { Change, Channel, Expectation }
+import ./color { Alpha, Change, Channel, Expectation }
 import ./flow { Delivery, Flow, NodeId, Step, StepId, Tap }
 import ./operations { Operation, Source, Table, Value }
 import ./shot { Node, Shot }
@@ -93,7 +93,7 @@ fn Wiring.missing_step(self, channel: Channel) -> Step {
   Step { node: @id, channel, change: Change { alpha: :opaque } }
 }
 
-// Returns a step for each channel. One that no rule mentions comes from the main input.
+// Returns a step for each channel, in the order of Channel's cases.
 fn Wiring.steps(self) -> List<Step> {
   // A layer other than the main input's covers a channel only if no mask could hold it back, either
   // in that channel or in a.
@@ -105,7 +105,20 @@ fn Wiring.steps(self) -> List<Step> {
   }
 
   faded = @faded_channels()
-  expectations = @expectations(faded)
+  var steps = @steps_from_rules(@expectations(faded))
+  remakes_a = @remakes_a(steps[Int(Channel.a)], faded)
+  mark_new_alpha(edit steps, remakes_a)
+  if @operation.keeps_opaque { keep_color_opaque(edit steps) }
+  count_a_as_premultiplied(edit steps)
+  if not remakes_a { keep_missing_a_opaque(edit steps) }
+  if @operation.inputs.first() is some(main) { apply_masks(edit steps, main.name) }
+  steps
+}
+
+// Applies the operation's lines in order. A channel that none mentions comes from the main input.
+fn Wiring.steps_from_rules(self, expectations: Expectations) -> List<Step> {
+  claim if succeeds { result.size == 4 }
+
   var steps = Channel.all.map(channel => Step { node: @id, channel })
   if @operation.inputs.first() is some(main) {
     source = Source { input: main.name, channels: none }
@@ -136,30 +149,60 @@ fn Wiring.steps(self) -> List<Step> {
     }
   }
 
-  matte = Int(Channel.a)
-  if @operation.inputs.first() is some(main) {
-    matte_guides = steps[matte].guides
-    for edit step in steps { uncover_if_masked(edit step, matte_guides, main.name) }
-  }
-
-  has_new_matte = faded.has(:a) or not @is_made_of_alpha(steps[matte])
-  for position in 0..matte {
-    steps[position].has_new_alpha =
-      has_new_matte or not are_among(steps[matte].layers, steps[position].layers)
-    steps[position].keeps_opaque = @operation.keeps_opaque
-  }
-
-  // Alpha is the same as white that has been multiplied by it, should it be copied into color. Only
-  // a missing image's counts as opaque, and that lasts until it's faded or made anew.
-  steps[matte].change.alpha = :premultiplied
-  steps[matte].keeps_opaque = not has_new_matte
   steps
 }
 
-// Whether the step has layers, and each is channel a of its input.
-fn Wiring.is_made_of_alpha(self, step: Step) -> Bool {
-  not step.layers.is_empty()
-    and step.layers.all(layer => layer.from == @inputs[layer.input][Int(Channel.a)])
+// Whether the node fades channel a, creates it, or makes it from anything but its inputs' own a.
+fn Wiring.remakes_a(self, step_for_a: Step, faded: [Channel]) -> Bool {
+  faded.has(:a)
+    or step_for_a.layers.is_empty()
+    or step_for_a.layers.any(layer => layer.from != @inputs[layer.input][Int(Channel.a)])
+}
+
+// Color is opaque only with the alpha that it came with. It gets a new one if channel a is remade,
+// or is taken from an input that isn't among that color's own layers.
+fn mark_new_alpha(edit steps: [Step], remakes_a: Bool) {
+  for channel in color.rgb {
+    steps[Int(channel)].has_new_alpha =
+      remakes_a or not are_among(steps[Int(Channel.a)].layers, steps[Int(channel)].layers)
+  }
+}
+
+// This is the table's `keeps opaque`. Multiplying or dividing by an alpha of 1 changes nothing.
+fn keep_color_opaque(edit steps: [Step]) {
+  for channel in color.rgb { steps[Int(channel)].keeps_opaque = true }
+}
+
+// Alpha is the same as white that has been multiplied by it, should it be copied into color.
+fn count_a_as_premultiplied(edit steps: [Step]) {
+  steps[Int(Channel.a)].change.alpha = :premultiplied
+}
+
+// The only channel a that's opaque is a missing image's, as `missing_step` makes it. A node that
+// just passes it on has to leave it so, or would be blamed for making it premultiplied.
+fn keep_missing_a_opaque(edit steps: [Step]) { steps[Int(Channel.a)].keeps_opaque = true }
+
+// An input that steers a stack or its alpha without being in it is a mask. Where that holds the
+// stack back, the main input shows through, so no other layer can be relied on to cover the result.
+fn apply_masks(edit steps: [Step], main: Str) {
+  claim every step in steps {
+    covers_only_unmasked(step.layers, step.guides, main)
+      and covers_only_unmasked(step.layers, steps[Int(Channel.a)].guides, main)
+  }
+
+  guides_of_a = steps[Int(Channel.a)].guides
+  for edit step in steps { uncover_if_masked(edit step, guides_of_a, main) }
+}
+
+fn uncover_if_masked(edit step: Step, guides_of_a: [Tap], main: Str) {
+  claim step.guides == old step.guides
+  claim covers_only_unmasked(step.layers, step.guides, main)
+  claim covers_only_unmasked(step.layers, guides_of_a, main)
+
+  if are_among(step.guides, step.layers) and are_among(guides_of_a, step.layers) { return }
+  for edit layer in step.layers {
+    if layer.input != main { layer.covers = false }
+  }
 }
 
 // Whether each tap comes from the same input as one of the layers.
@@ -167,34 +210,12 @@ fn are_among(taps: [Tap], layers: [Tap]) -> Bool {
   taps.all(tap => layers.any(layer => layer.input == tap.input))
 }
 
-// An input that steers a stack or its alpha without being in it is a mask. Where that holds the
-// stack back, the main input shows through, so no other layer can be relied on to cover the result.
-fn uncover_if_masked(edit step: Step, matte_guides: [Tap], main: Str) {
-  claim step.guides == old step.guides
-  claim covers_only_unmasked(step.layers, step.guides, main)
-  claim covers_only_unmasked(step.layers, matte_guides, main)
-
-  if are_among(step.guides, step.layers) and are_among(matte_guides, step.layers) { return }
-  for edit layer in step.layers {
-    if layer.input != main { layer.covers = false }
-  }
-}
-
 // What's expected of each channel of each input.
 type Expectations = Map<(Text, Channel), Expectation>
 
+// An `expects` line overrides what a fade expects, and what an earlier line does.
 fn Wiring.expectations(self, faded: [Channel]) -> Expectations {
-  var expectations: Expectations = Map()
-
-  // Premultiplied color would be too bright for a lower alpha. An `expects` line overrides this.
-  if faded.has(:a) and @operation.inputs.first() is some(main) {
-    for channel in Channel.all {
-      if not faded.has(channel) {
-        expectations[(main.name, channel)] = Expectation { alpha: :straight }
-      }
-    }
-  }
-
+  var expectations = @expected_by_fade(faded)
   for rule in @operation.rules {
     :expects(input, conditions, _) = rule.action else continue
     for channel in @channels(rule.channels) {
@@ -208,12 +229,33 @@ fn Wiring.expectations(self, faded: [Channel]) -> Expectations {
         )
       }
 
-      // Channel a counts as premultiplied, but meets any other alpha expectation too.
-      if channel == :a and expects.alpha != :premultiplied { expects.alpha = none }
+      if channel == :a { expects.alpha = alpha_expected_of_a(expects.alpha) }
     }
   }
 
   expectations
+}
+
+// Premultiplied color would be too bright for a lower alpha. So a node that fades a expects the
+// main input's color to be straight, unless it fades that too.
+fn Wiring.expected_by_fade(self, faded: [Channel]) -> Expectations {
+  var expectations: Expectations = Map()
+  if faded.has(:a) and @operation.inputs.first() is some(main) {
+    for channel in color.rgb {
+      if not faded.has(channel) {
+        expectations[(main.name, channel)] = Expectation { alpha: :straight }
+      }
+    }
+  }
+
+  expectations
+}
+
+// Channel a meets every alpha expectation, but counts as premultiplied, so it would break any other
+// that was kept. `premultiplied` can't be broken, and stays for the sake of accept lines: where
+// layers differ, one that has the very state that's expected of it isn't stray, and needs no line.
+fn alpha_expected_of_a(written: Alpha?) -> Alpha? {
+  if written == :premultiplied { written } else { none }
 }
 
 // The channels that a source gives the step that makes `made`. An unconnected input gives none.
