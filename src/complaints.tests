@@ -1,14 +1,9 @@
 import ./findings
-import ./operations
-import ./shot
-import ./wiring
-
-const common: Str = embed "../examples/common.table"
+import ./tests/support/helpers { common, parse_and_wire }
 
 // A node's id is its position among the lines.
 fn complaints_in(lines: [Str]) -> List<Complaint?> {
-  parsed = operations.parse(common)
-  wired = wiring.wire(shot.parse(lines.join("\n"), parsed), parsed)
+  (_, wired) = parse_and_wire(lines.join("\n"), common)
   states = tracing.trace_states(wired)
   problems.gather(findings.find(wired, states), wired)
     .map(problem => of(problem, problem.clips(wired, states), wired, states))
@@ -16,7 +11,7 @@ fn complaints_in(lines: [Str]) -> List<Complaint?> {
 
 fn encoded(name: Str, since: NodeId) -> Cause { Cause { quality: :encoding(name), since } }
 
-fn clipped(since: NodeId) -> Cause { Cause { quality: :clipped, since } }
+pub fn clipped(since: NodeId) -> Cause { Cause { quality: :clipped, since } }
 
 test "a complaint has the states and the clips that its remarks give" {
   layers: List<Cause> = [encoded("linear", 0), encoded("srgb", 1)]

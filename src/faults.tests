@@ -1,8 +1,7 @@
 import ./color { Change, Expectation }
 import ./tracing { Traced }
+import ./tests/support/helpers { linear, srgb }
 
-const srgb: Encoding = :known("srgb")
-const linear: Encoding = :known("linear")
 const logc: Encoding = :known("logc")
 const slog: Encoding = :unknown("slog")
 

@@ -1,9 +1,6 @@
 // These tests run the real main on a simulated machine.
 import server/scenarios { CommandResult, run_command, start_command, write_file }
-
-const common: Str = embed "../examples/common.table"
-const broken: Str = embed "../examples/broken.graph"
-const fixed: Str = embed "../examples/fixed.graph"
+import ./tests/support/helpers { broken, common, fixed }
 
 fn with_tool(scene: fn()) {
   scenarios.run(

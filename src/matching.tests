@@ -1,4 +1,4 @@
-fn clipped(since: NodeId) -> Cause { Cause { quality: :clipped, since } }
+import ./complaints { clipped }
 
 fn accept(since: NodeId, at: [NodeId] = [], outputs: [NodeId] = []) -> Accept {
   Accept { line: 0, cause: clipped(since), at: Set.of(at), outputs: Set.of(outputs), reason: "why" }

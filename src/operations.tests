@@ -1,12 +1,8 @@
-import ./drafts { Bands, Custom, Word }
-import ./model
+import ./tests/support/drafts { Bands, Custom, Word }
+import ./tests/support/model
+import ./tests/support/helpers { common, refusal_of }
 
-const common: Str = embed "../examples/common.table"
-
-fn refusal(text: Str) -> Text {
-  _ = parse(text) catch e { return "{e.line else 0}: {e.message}" }
-  "accepted"
-}
+fn refusal(text: Str) -> Text { refusal_of(() => parse(text)) }
 
 // The refusal of a line that's added to a sound operation, as line 5.
 fn line_refusal(line: Str) -> Text {

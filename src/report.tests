@@ -1,25 +1,8 @@
-import ./drafts { Custom, Draft, Listed, Multiplied, Rule, Signoff, Source, Space }
-import ./model
-import ./operations
-import ./rendering
+import ./tests/support/drafts { Custom, Draft, Listed, Multiplied, Rule, Signoff, Source, Space }
+import ./tests/support/model
+import ./tests/support/rendering
 import ./syntax
-import ./wiring
-
-const common: Str = embed "../examples/common.table"
-
-fn report_on(graph_text: Str, table_text: Str) -> Report {
-  parsed = operations.parse(table_text)
-  graph = shot.parse(graph_text, parsed)
-  write("g", graph, wiring.wire(graph, parsed))
-}
-
-// The report's lines, without the blank ones and the summary.
-fn reported(lines: [Str], more_operations: [Str] = []) -> List<Text> {
-  text = report_on(lines.join("\n"), common + more_operations.join("\n")).text
-  text.lines()
-    .filter(line => not line.is_empty() and not line.starts_with("Checked "))
-    .map(line => "{line}")
-}
+import ./tests/support/helpers { broken, common, fixed, report_lines, report_on, reported }
 
 test "a repeated conversion points at the first one" {
   expect reported([
@@ -673,8 +656,7 @@ test "no conversions bring back the highlights that were lost for display" (late
 
 // The report's lines, without any that accept lines add, and without the summary.
 fn mismatch_lines(text: Str) -> List<Text> {
-  text.lines()
-    .filter(line => not line.is_empty() and not line.starts_with("Checked "))
+  report_lines(text)
     .filter(line => not line.starts_with("  because ") and not line.ends_with("matches no problem"))
     .map(line => line.replace(": accepted: ", ": "))
 }
@@ -1031,8 +1013,6 @@ test "matches a plain model, for any two lines beside a fade" {
   )
 }
 
-const broken: Str = embed "../examples/broken.graph"
-
 fn damaged(text: Str, position: u16, new_byte: u8?) -> Text {
   var bytes = copy text.bytes
   at = Int(position) % bytes.size
@@ -1047,10 +1027,8 @@ test "a damaged graph or table is checked or refused, and never crashes" (
 ) {
   table_text = if is_table { damaged(common, position, new_byte) } else { "{common}" }
   graph_text = if is_table { "{broken}" } else { damaged(broken, position, new_byte) }
-  parsed = operations.parse(table_text) catch _ { return }
-  graph = shot.parse(graph_text, parsed) catch _ { return }
-  wired = wiring.wire(graph, parsed) catch _ { return }
-  expect write("g", graph, wired).text.contains("Checked ")
+  checked = report_on(graph_text, table_text) catch _ { return }
+  expect checked.text.contains("Checked ")
 }
 
 test "a frame pattern in a file's name doesn't hide the rest of its node" {
@@ -1067,8 +1045,6 @@ test "a frame pattern in a file's name doesn't hide the rest of its node" {
 
   expect report_on(graph_text, "{common}{sequence}") fails syntax.InputError { line: some(1), .. }
 }
-
-const fixed: Str = embed "../examples/fixed.graph"
 
 // Returns the text with an x added to one of its words, for each word that isn't in a comment.
 fn typos(text: Str) -> List<(Text, Text)> {

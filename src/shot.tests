@@ -1,12 +1,8 @@
-const common: Str = embed "../examples/common.table"
+import ./tests/support/helpers { common, refusal_of }
 
 // The refusal of some lines that follow a sound first one.
 fn refusal(lines: Str) -> Text {
-  _ = parse("plate = Read alpha=opaque\n{lines}", operations.parse(common)) catch e {
-    return "{e.line else 0}: {e.message}"
-  }
-
-  "accepted"
+  refusal_of(() => parse("plate = Read alpha=opaque\n{lines}", operations.parse(common)))
 }
 
 test "a node may come before its input" {

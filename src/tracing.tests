@@ -1,8 +1,6 @@
 import ./color { Change }
 import ./flow { Tap }
-
-const srgb: Encoding = :known("srgb")
-const linear: Encoding = :known("linear")
+import ./tests/support/helpers { linear, srgb }
 
 fn step(layers: [StepId], change: Change = Change {}, is_stack: Bool = false) -> Step {
   Step { layers: layers.map(from => Tap { from, covers: is_stack }), change }

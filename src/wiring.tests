@@ -1,9 +1,11 @@
-const common: Str = embed "../examples/common.table"
+import ./tests/support/helpers { common, parse_and_wire }
 
 // The plate's channels are steps 0 to 3, and the next enabled node's are 4 to 7.
 fn wired(lines: Str, more_operations: Str = "") -> Flow {
-  parsed = operations.parse("{common}\n{more_operations}")
-  wire(shot.parse("plate = Read encoding=srgb alpha=opaque\n{lines}", parsed), parsed)
+  parse_and_wire(
+    "plate = Read encoding=srgb alpha=opaque\n{lines}",
+    "{common}\n{more_operations}",
+  ).1
 }
 
 fn sources(taps: [Tap]) -> List<StepId> { taps.map(tap => tap.from) }
