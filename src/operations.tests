@@ -1,4 +1,6 @@
-import ./tests/support/drafts { Bands, Custom, Word }
+import ./tests/support/drafts {
+  Bands, Custom, Word, main_alpha, mask_input, own_operation, side_input,
+}
 import ./tests/support/model
 import ./tests/support/helpers { common, refusal_of }
 
@@ -200,19 +202,11 @@ test "a table is refused just if it has an expectation or an input that's never 
   expect_model_refusal(custom)
 }
 
-const side_input = drafts.Source { input: :side, bands: none }
-const mask_input = drafts.Source { input: :mask, bands: none }
-
 // Lines that read an input, or override those that do, or only seem to.
 const reading_rules: List<drafts.Rule> = [
   :combines(:written(:rgba), side_input, [], true),
   :combines(:written(:rgb), mask_input, [], false),
-  :combines(
-    :written(:rgb),
-    mask_input,
-    [drafts.Source { input: :main, bands: :written(:a) }],
-    false,
-  ),
+  :combines(:written(:rgb), mask_input, [main_alpha], false),
   :combines(:written(:a), drafts.Source { input: :side, bands: :setting }, [], false),
   :combines(:setting, side_input, [], false),
   :creates(:written(:rgb)),
@@ -233,14 +227,7 @@ test "a table is refused just for what's never read, for any three lines and an 
     each(reading_rules),
   ]
 
-  expect_model_refusal(Custom {
-    is_source: false,
-    rules,
-    space: none,
-    multiplied: none,
-    bands: none,
-    is_masked: true,
-  })
+  expect_model_refusal(own_operation(rules))
 }
 
 // A setting gets the benefit of the doubt, so a table that has one may be allowed for nothing.
@@ -260,15 +247,7 @@ test "a table is allowed just if each input and expectation could fail some shot
     each(lines),
   ]
 
-  custom = Custom {
-    is_source: false,
-    rules,
-    space: none,
-    multiplied: none,
-    bands: none,
-    is_masked: true,
-  }
-
+  custom = own_operation(rules)
   could_all_fail = suspects_in(custom).all(suspect => Bands.all.any(bands => {
     [true, false].any(
       is_masked => model.can_fail(

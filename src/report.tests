@@ -1,4 +1,10 @@
-import ./tests/support/drafts { Custom, Draft, Listed, Multiplied, Rule, Signoff, Source, Space }
+import ./tests/support/drafts {
+  Custom, Draft, Listed, Multiplied, Rule, Space, main_alpha, main_input, main_red, mask_input,
+  own_operation, side_alpha, side_input, side_red,
+}
+import ./tests/support/drawn_shots {
+  Tweak, report_on_drafts, tweaked_signoffs, whole_shot, with_own_operations,
+}
 import ./tests/support/model
 import ./tests/support/rendering
 import ./syntax
@@ -463,29 +469,11 @@ test "a disabled source is reported only if it's used" {
     ]
 }
 
-// Puts a source before the nodes and an output after them. The graph's lines come in any order.
-fn whole_shot(first: Space, middle: [Draft], last: Space, height: u8) -> List<Draft> {
-  [Draft { tool: :source(first, :premultiplied, false), height }]
-    + middle
-    + [Draft { tool: :write(last, :premultiplied, :rgba, true) }]
-}
-
-// Leaves out the lines that a table is refused for, which are given only to the model.
-fn report_on_drafts(nodes: [Draft], signoffs: [Signoff], display: [Listed] = []) -> Report {
-  accepted = nodes.map(draft => if draft.tool is :custom(custom) {
-    Draft { ..draft, tool: :custom(model.without_unread(custom)) }
-  } else {
-    draft
-  })
-
-  graph_text = drafts.with_signoffs(drafts.graph_text(accepted), signoffs)
-  report_on(graph_text, "{common}{drafts.table_text(accepted)}{drafts.display_text(display)}")
-}
-
-fn expect_same_as_model(nodes: [Draft], signoffs: [Signoff], display: [Listed] = []) {
-  // The lines that an output is refused for could still give the model a note.
+// The model keeps the lines that a table is refused for, to show that they'd make no difference. An
+// output's are the exception, since they could give it a note on a channel that isn't delivered.
+fn expect_same_as_model(nodes: [Draft], signoffs: [drafts.Signoff], display: [Listed] = []) {
   modeled = nodes.map(draft => if draft.tool is :custom(custom) and custom.is_output() {
-    Draft { ..draft, tool: :custom(model.without_unread(custom)) }
+    drawn_shots.without_refused_lines(draft)
   } else {
     draft
   })
@@ -526,59 +514,6 @@ test "matches a plain model, with operations that a user wrote" (
   height: u8,
 ) {
   expect_model_report(first, with_own_operations(middle), last, height)
-}
-
-fn with_own_operations(middle: [(Draft, Custom?)]) -> List<Draft> {
-  middle.map(((draft, own)) => if own is some(custom) {
-    Draft { ..draft, tool: :custom(custom) }
-  } else {
-    draft
-  })
-}
-
-// Random accept lines would seldom match, so each is drawn as a change to one that does.
-type Tweak =
-  | exact
-  | left_out
-  | widened
-  | at_also(u8)
-  | at_only(u8)
-  | since(u8)
-  | for_also(u8)
-  | for_only(u8)
-  | doubled
-
-// The tweaks take turns. The first accept lines go between the nodes, and the rest after them.
-fn tweaked_signoffs(
-  nodes: [Draft],
-  first_tweak: Tweak,
-  more_tweaks: [Tweak],
-  display: [Listed] = [],
-) -> List<Signoff> {
-  tweaks = [first_tweak] + more_tweaks
-  lines = drafts.lines_of(nodes)
-  outputs = lines.filter(
-    line => nodes[lines.find(line) else panic("it's there")].tool is :write(_, _, _, _)
-  )
-  var signoffs = List<Signoff>()
-  for position, fit in model.signoffs_for(nodes, display) {
-    anywhere: List<Int> = if fit.state == "highlights=clipped" { [] } else { lines }
-    wide = Signoff { ..fit, at: anywhere, outputs: [] }
-    signoffs.append(match tweaks[position % tweaks.size] {
-      :exact => [fit]
-      :left_out => []
-      :widened => [wide]
-      :at_also(pick) => [Signoff { ..fit, at: [lines[pick % lines.size]] + fit.at }]
-      :at_only(pick) => [Signoff { ..wide, at: [lines[pick % lines.size]] }]
-      :since(pick) => [Signoff { ..wide, since: lines[pick % lines.size] }]
-      :for_also(pick) => [Signoff { ..wide, outputs: fit.outputs + [outputs[pick % outputs.size]] }]
-      :for_only(pick) => [Signoff { ..wide, outputs: [outputs[pick % outputs.size]] }]
-      :doubled => [wide, fit, wide]
-    })
-  }
-
-  for position, edit signoff in signoffs { signoff.line = 2 * position + 2 }
-  signoffs
 }
 
 test "matches a plain model, with accept lines" (
@@ -732,7 +667,7 @@ test "matches a plain model, for any choice of layers to accept" {
     [
       Draft { tool: :source(:srgb, :straight, false) },
       Draft { tool: :source(space, multiplied, false) },
-      Draft { tool: own_operation(mixing + expecting), main: 3, side: 2, mask: 1 },
+      Draft { tool: :custom(own_operation(mixing + expecting)), main: 3, side: 2, mask: 1 },
     ],
     :linear,
     0,
@@ -861,19 +796,6 @@ test "a node that leaves alpha alone is never blamed for an alpha state" (
   }
 }
 
-fn own_operation(
-  rules: List<Rule>,
-  is_source: Bool = false,
-  is_masked: Bool = true,
-) -> drafts.Tool {
-  :custom(Custom { is_source, rules, space: none, multiplied: none, bands: :rgba, is_masked })
-}
-
-const main_input = Source { input: :main, bands: none }
-const main_alpha = Source { input: :main, bands: :written(:a) }
-const side_input = Source { input: :side, bands: none }
-const mask_input = Source { input: :mask, bands: none }
-
 // Every kind of line, over the same channels, so that any two of them meet.
 const overlapping_rules: List<Rule> = [
   :expects_space(:main, :setting, none),
@@ -915,18 +837,20 @@ test "matches a plain model, for any two lines of an operation" {
   expect_model_report(
     :linear,
     [
-      Draft { tool: own_operation(clipped_srgb, is_source: true) },
+      Draft { tool: :custom(own_operation(clipped_srgb, is_source: true)) },
       Draft { tool: :source(:logc, :opaque, true) },
-      Draft { tool: own_operation(rules, is_masked: each(true, false)), main: 3, side: 2, mask: 1 },
+      Draft {
+        tool: :custom(own_operation(rules, is_masked: each(true, false))),
+        main: 3,
+        side: 2,
+        mask: 1,
+      },
       Draft { tool: :write(:srgb, :straight, :rgba, true) },
     ],
     :linear,
     0,
   )
 }
-
-const side_red = Source { input: :side, bands: :written(:r) }
-const side_alpha = Source { input: :side, bands: :written(:a) }
 
 // Lines that bear on whether color comes out opaque.
 const opacity_rules: List<Rule> = [
@@ -961,7 +885,12 @@ test "matches a plain model, for any two lines that bear on opacity" {
     [
       Draft { tool: :source(:linear, main, false) },
       Draft { tool: :source(:linear, side, false) },
-      Draft { tool: own_operation(rules, is_masked: each(true, false)), main: 2, side: 1, mask: 3 },
+      Draft {
+        tool: :custom(own_operation(rules, is_masked: each(true, false))),
+        main: 2,
+        side: 1,
+        mask: 3,
+      },
       Draft { tool: :write(:linear, :opaque, :rgb, true) },
     ],
     :linear,
@@ -970,14 +899,14 @@ test "matches a plain model, for any two lines that bear on opacity" {
 }
 
 test "matches a plain model, for any two lines that bear on a missing image's a" {
-  missing = Draft { tool: :source(:linear, :opaque, false), switch: 4 }
+  missing = Draft { tool: :source(:linear, :opaque, false), switch: drafts.off }
   (main, side) = each((drafts.Back(1), drafts.Back(1)), (1, 2), (2, 1))
   expect_model_report(
     :linear,
     [
       missing,
       Draft {
-        tool: own_operation([each(opacity_rules), each(opacity_rules)]),
+        tool: :custom(own_operation([each(opacity_rules), each(opacity_rules)])),
         main,
         side,
         mask: 2,
@@ -999,7 +928,7 @@ test "matches a plain model, for any two lines beside a fade" {
     :expects_multiplied(:side, :setting, none),
     :expects_space(:main, :setting, :written(:linear)),
     :combines(:written(:r), side_input, [], false),
-    :combines(:written(:a), Source { input: :main, bands: :written(:r) }, [], false),
+    :combines(:written(:a), main_red, [], false),
     :produces_multiplied(:setting, :written(:premultiplied)),
     :delivers(:written(:a)),
   ]
@@ -1007,7 +936,7 @@ test "matches a plain model, for any two lines beside a fade" {
   fade: Rule = :fades(each(:written(:a), :written(:ga), :setting))
   expect_model_report(
     :linear,
-    [Draft { tool: own_operation([each(lines), fade, each(lines)]) }],
+    [Draft { tool: :custom(own_operation([each(lines), fade, each(lines)])) }],
     :linear,
     0,
   )

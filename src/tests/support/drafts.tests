@@ -39,6 +39,11 @@ pub data Custom {
   is_masked: Bool,
 }
 
+// An operation of just these lines. Its node gives `rgba` for any channels that are a setting.
+pub fn own_operation(rules: List<Rule>, is_source: Bool = false, is_masked: Bool = true) -> Custom {
+  Custom { is_source, rules, space: none, multiplied: none, bands: :rgba, is_masked }
+}
+
 pub type Input = main | side | mask
 
 // A word of a rule is either written out, or taken from a setting.
@@ -48,6 +53,14 @@ pub type Word<T> = written(T) | setting
 pub type Listed = Space where it.is_listed()
 
 pub data Source { input: Input, bands: Word<Bands>? }
+
+pub const main_input = Source { input: :main, bands: none }
+pub const main_red = Source { input: :main, bands: :written(:r) }
+pub const main_alpha = Source { input: :main, bands: :written(:a) }
+pub const side_input = Source { input: :side, bands: none }
+pub const side_red = Source { input: :side, bands: :written(:r) }
+pub const side_alpha = Source { input: :side, bands: :written(:a) }
+pub const mask_input = Source { input: :mask, bands: none }
 
 pub type Rule =
   | expects_space(Input, Word<Bands>, Word<Listed>?)
@@ -112,11 +125,16 @@ pub data Draft {
 }
 
 pub type Back = u8 where 1 <= it <= 3
+
+// A drawn Bool would disable half of the nodes, and leave little of a shot to check. So a switch
+// has five positions, and only the last is off.
 pub type Switch = u8 where it <= 4
 
-pub fn Draft.is_disabled(self) -> Bool { @switch == 4 }
+pub const off: Switch = 4
 
-pub fn Draft.disable(edit self) { @switch = 4 }
+pub fn Draft.is_disabled(self) -> Bool { @switch == off }
+
+pub fn Draft.disable(edit self) { @switch = off }
 
 pub fn input_of(position: Int, back: Back) -> Int { max(position - back, 0) }
 
