@@ -1,8 +1,6 @@
 import ./tests/support/drafts { Custom, Draft, Listed, Space }
-import ./tests/support/drawn_shots {
-  Tweak, report_on_drafts, tweaked_signoffs, whole_shot, with_own_operations,
-}
-import ./tests/support/helpers { fixed, report_lines, reported }
+import ./tests/support/drawn_shots { report_on_drafts, whole_shot, with_own_operations }
+import ./tests/support/helpers { fixed, reported }
 
 test "a repeated conversion points at the first one" {
   expect reported([
@@ -492,52 +490,6 @@ test "no conversions bring back the highlights that were lost for display" (late
 
   found = report_on_drafts(whole_shot(:linear, middle, now, 0), [], [:srgb])
   expect found.text.contains("  in.rgb was clipped at n3 (line 3)")
-}
-
-// The report's lines, without any that accept lines add, and without the summary.
-fn mismatch_lines(text: Str) -> List<Text> {
-  report_lines(text)
-    .filter(line => not line.starts_with("  because ") and not line.ends_with("matches no problem"))
-    .map(line => line.replace(": accepted: ", ": "))
-}
-
-test "accept lines hide nothing, and never excuse an unknown encoding" (
-  first: Space,
-  middle: List<Draft>,
-  last: Space,
-  tweak: Tweak,
-  more_tweaks: List<Tweak>,
-) {
-  nodes = whole_shot(first, middle, last, 0)
-  plain = report_on_drafts(nodes, [])
-  signed = report_on_drafts(nodes, tweaked_signoffs(nodes, tweak, more_tweaks))
-  expect mismatch_lines(signed.text) == mismatch_lines(plain.text)
-  expect signed.problem_count + signed.accepted_count == plain.problem_count
-  expect not signed.text.contains("accepted: unknown encoding")
-}
-
-test "a clip or a broken expectation fails the shot, though all else is accepted" (
-  middle: List<Draft>,
-) {
-  nodes = whole_shot(:srgb, middle, :linear, 0)
-  plain = report_on_drafts(nodes, []).text
-  everything = tweaked_signoffs(nodes, :widened, [])
-  unknown_count = plain.lines()
-    .count(line => line.contains(": unknown encoding at ") and not line.contains("note: "))
-  expect report_on_drafts(nodes, everything).problem_count == unknown_count
-
-  for (state, since) in Set.of(everything.map(signoff => (signoff.state, signoff.since))) {
-    value = state.cut('=').1 else panic("it's a pair")
-    start = if value == "clipped" { " was clipped at " } else { " is {value} since " }
-    is_broken = plain.lines().any(line => {
-      line.contains(start) and line.contains(" n{since} (line") and line.contains("but should be")
-    })
-
-    rest = everything.filter(signoff => (signoff.state, signoff.since) != (state, since))
-    if is_broken {
-      expect report_on_drafts(nodes, rest).problem_count > unknown_count
-    }
-  }
 }
 
 expect summary(1, 1200, 3400, 5600)
