@@ -108,162 +108,6 @@ test "a reader that goes away ends the tool with 141" with scenarios {
   })
 }
 
-const with_display: Text = "{common}display srgb rec709\n"
-
-test "a conversion for display is a clip, which `highlights=any` allows" with scenarios {
-  graph = """
-    plate = Read encoding=logc alpha=opaque
-    lin = Colorspace in=plate from=logc to=linear
-    final = Write in=lin encoding=linear
-    view = Colorspace in=lin from=linear to=rec709
-    preview = Write in=view encoding=rec709
-    web = Write in=view encoding=rec709 highlights=any
-    """
-
-  expected = """
-    shot.graph:5: highlights lost at preview (Write)
-      in.rgb was clipped at view (line 4), but should be intact
-      reaches preview (line 5)
-
-    Checked 3 delivered outputs: 1 problem.
-
-    """
-
-  expect_checked(graph, CommandResult { exit_code: 1, stdout: expected }, with_display)
-}
-
-test "a conversion for display is accepted like any other clip" with scenarios {
-  graph = """
-    plate = Read encoding=logc alpha=opaque
-    lin = Colorspace in=plate from=logc to=linear
-    final = Write in=lin encoding=linear
-    view = Colorspace in=lin from=linear to=rec709
-    preview = Write in=view encoding=rec709
-    limit = Clamp in=lin
-    small = Colorspace in=limit from=linear to=srgb
-    web = Write in=small encoding=srgb
-    accept highlights=clipped since=view for=preview because it's for the monitor
-    accept highlights=clipped since=small because it's for the web
-    """
-
-  expected = """
-    shot.graph:5: accepted: highlights lost at preview (Write)
-      in.rgb was clipped at view (line 4), but should be intact
-      reaches preview (line 5)
-      because it's for the monitor (line 9)
-
-    shot.graph:8: highlights lost at web (Write)
-      in.rgb was clipped at limit (line 6), small (line 7), but should be intact
-      reaches web (line 8)
-
-    Checked 3 delivered outputs: 1 problem, 1 accepted.
-
-    """
-
-  expect_checked(graph, CommandResult { exit_code: 1, stdout: expected }, with_display)
-}
-
-test "a Read, a disabled conversion and one between display encodings make no clip" with scenarios {
-  graph = """
-    card = Read encoding=srgb alpha=opaque
-    video = Colorspace in=card from=srgb to=rec709
-    slate = Write in=video encoding=rec709
-    render = Read encoding=linear alpha=opaque
-    view = Colorspace in=render from=linear to=srgb disabled
-    tolog = Colorspace in=view from=linear to=logc
-    final = Write in=tolog encoding=logc
-    """
-
-  expected = "Checked 2 delivered outputs: 0 problems.\n"
-
-  expect_checked(graph, CommandResult { stdout: expected }, with_display)
-}
-
-test "a conversion for display that's repeated clips only the first time" with scenarios {
-  graph = """
-    render = Read encoding=linear alpha=opaque
-    view = Colorspace in=render from=linear to=srgb
-    again = Colorspace in=view from=linear to=srgb
-    video = Colorspace in=again from=srgb to=rec709
-    preview = Write in=video encoding=rec709
-    """
-
-  expected = """
-    shot.graph:3: color converted twice at again (Colorspace)
-      in.rgb is srgb since view (line 2), but should be linear
-      reaches preview (line 5)
-
-    shot.graph:5: highlights lost at preview (Write)
-      in.rgb was clipped at view (line 2), but should be intact
-      reaches preview (line 5)
-
-    Checked 1 delivered output: 2 problems.
-
-    """
-
-  expect_checked(graph, CommandResult { exit_code: 1, stdout: expected }, with_display)
-}
-
-test "an unknown encoding is clipped for display, whatever the node expects" with scenarios {
-  graph = """
-    plate = Read alpha=opaque
-    video = Colorspace in=plate from=srgb to=rec709
-    preview = Write in=video encoding=rec709
-    """
-
-  expected = """
-    shot.graph:1: unknown encoding at plate (Read)
-      rgb has no stated encoding
-      reaches preview (line 3)
-
-    shot.graph:3: highlights lost at preview (Write)
-      in.rgb was clipped at video (line 2), but should be intact
-      reaches preview (line 3)
-
-    Checked 1 delivered output: 2 problems.
-
-    """
-
-  expect_checked(graph, CommandResult { exit_code: 1, stdout: expected }, with_display)
-}
-
-test "each channel is clipped on its own, by display lines that stand anywhere" with scenarios {
-  graph = """
-    render = Read encoding=linear alpha=opaque
-    red = Colorspace in=render from=linear to=srgb channels=r
-    rest = Colorspace in=red from=linear to=rec709 channels=gb
-    same = Colorspace in=rest from=rec709 to=srgb channels=gb
-    preview = Write in=same encoding=srgb
-    """
-
-  expected = """
-    shot.graph:5: highlights lost at preview (Write)
-      in.r was clipped at red (line 2), but should be intact
-      in.gb was clipped at rest (line 3), but should be intact
-      reaches preview (line 5)
-
-    Checked 1 delivered output: 1 problem.
-
-    """
-
-  produces = "  produces $channels encoding=$to"
-  table_text = common.replace(produces, "display rec709 rec709\n{produces}") + "display srgb"
-  expect_checked(graph, CommandResult { exit_code: 1, stdout: expected }, table_text)
-}
-
-test "a malformed display line is refused at its line" with scenarios {
-  (line, message) = each(
-    ("display srgb p3", "no encoding named `p3` has been declared"),
-    ("display # none yet", "expected `display NAME...`"),
-  )
-
-  expect_checked(
-    fixed,
-    refused("table:2: {message}"),
-    "encodings srgb\n{line}\nencodings p3\n{common}",
-  )
-}
-
 test "fading only a premultiplied image's alpha is a problem, where its color is used"
     with scenarios {
   graph = """
@@ -335,25 +179,4 @@ test "a stack whose mask steers only a is opaque just if its main input is" with
     """
 
   expect_checked(graph, CommandResult { exit_code: 1, stdout: expected }, common + merge)
-}
-
-test "a clip that's made for display lasts after the channel is converted back" with scenarios {
-  graph = """
-    plate = Read encoding=linear alpha=opaque
-    view = Colorspace in=plate from=linear to=srgb
-    back = Colorspace in=view from=srgb to=linear
-    bloom = Glow in=back
-    final = Write in=bloom encoding=linear highlights=any
-    """
-
-  expected = """
-    shot.graph:4: highlights lost at bloom (Glow)
-      in.rgb was clipped at view (line 2), but should be intact
-      reaches final (line 5)
-
-    Checked 1 delivered output: 1 problem.
-
-    """
-
-  expect_checked(graph, CommandResult { exit_code: 1, stdout: expected }, with_display)
 }

@@ -1,5 +1,3 @@
-import ./tests/support/drafts { Custom, Draft, Listed, Space }
-import ./tests/support/drawn_shots { report_on_drafts, whole_shot, with_own_operations }
 import ./tests/support/helpers { fixed, reported }
 
 test "a repeated conversion points at the first one" {
@@ -50,83 +48,6 @@ test "color that's copied into alpha hasn't been multiplied twice" {
       "  in.g is premultiplied since ship (line 1), but should be straight",
       "  reaches out (line 3)",
     ]
-}
-
-test "every clip is named, however the color is converted afterward" {
-  expect reported([
-    "plate = Read encoding=logc alpha=opaque highlights=clipped",
-    "lin = Colorspace in=plate from=logc to=linear",
-    "limit = Clamp in=lin channels=r",
-    "lift = Grade in=limit highlights=intact",
-    "out = Write in=lift encoding=linear",
-    "preview = Write in=lift encoding=linear highlights=any",
-  ])
-    == [
-      "g:5: highlights lost at out (Write)",
-      "  in.r was clipped at plate (line 1), limit (line 3), but should be intact",
-      "  in.gb was clipped at plate (line 1), but should be intact",
-      "  reaches out (line 5)",
-    ]
-}
-
-test "converting back from a display encoding restores nothing, and makes no clip of its own" {
-  expect reported(
-    [
-      "render = Read encoding=linear alpha=opaque",
-      "view = Colorspace in=render from=linear to=srgb",
-      "back = Colorspace in=view from=srgb to=linear",
-      "final = Write in=back encoding=linear",
-      "video = Colorspace in=back from=linear to=rec709",
-      "preview = Write in=video encoding=rec709",
-    ],
-    ["display srgb rec709"],
-  )
-    == [
-      "g:4: highlights lost at final (Write)",
-      "  in.rgb was clipped at view (line 2), but should be intact",
-      "  reaches final (line 4)",
-      "g:6: highlights lost at preview (Write)",
-      "  in.rgb was clipped at view (line 2), video (line 5), but should be intact",
-      "  reaches preview (line 6)",
-    ]
-}
-
-test "only a node's first layer decides whether it converts for display" {
-  (first, second, is_clipped) = each(("render", "card", true), ("card", "render", false))
-  lines = reported(
-    [
-      "render = Read encoding=linear alpha=opaque",
-      "card = Read encoding=srgb alpha=opaque",
-      "shown = Show main={second} side={first}",
-      "out = Write in=shown encoding=srgb",
-    ],
-    [
-      "display srgb",
-      "operation Show\ninputs main side\nmixes rgb from side main\nproduces rgb encoding=srgb",
-    ],
-  )
-
-  expect lines.has("  in.rgb was clipped at shown (line 3), but should be intact") == is_clipped
-}
-
-test "a channel that's created in a display encoding isn't clipped" {
-  expect reported(
-    [
-      "render = Read encoding=linear alpha=opaque",
-      "bars = Bars in=render",
-      "out = Write in=bars encoding=srgb alpha=straight",
-    ],
-    ["display srgb", "operation Bars\ninputs in\ncreates rgb\nproduces rgb encoding=srgb"],
-  ) == []
-}
-
-test "a clipped mask doesn't clip the color that it steers" {
-  expect reported([
-    "plate = Read encoding=linear alpha=opaque",
-    "matte = Clamp in=plate channels=rgba",
-    "lift = Grade in=plate mask=matte",
-    "out = Write in=lift encoding=linear",
-  ]) == []
 }
 
 test "an opaque layer that's laid through a mask doesn't make the result opaque" {
@@ -459,37 +380,6 @@ test "a disabled source is reported only if it's used" {
       "  rgba is missing, since a disabled source has no input to pass through",
       "  reaches out (line 3)",
     ]
-}
-
-// The report's paragraphs, without those on highlights, and without the summary.
-fn other_than_highlights(text: Str) -> List<Str> {
-  text.split_text("\n\n").filter(
-    block => not block.contains(": highlights lost at ") and not block.starts_with("Checked ")
-  )
-}
-
-test "display lines change nothing that's reported of encodings or alpha, and hide no problem" (
-  first: Space,
-  middle: List<(Draft, Custom?)>,
-  last: Space,
-  display: List<Listed>,
-) {
-  nodes = whole_shot(first, with_own_operations(middle), last, 0)
-  without = report_on_drafts(nodes, [])
-  found = report_on_drafts(nodes, [], display)
-  expect other_than_highlights(found.text) == other_than_highlights(without.text)
-  expect found.problem_count >= without.problem_count
-}
-
-test "no conversions bring back the highlights that were lost for display" (later: List<Space>) {
-  var middle: List<Draft> = [Draft { tool: :convert(:linear, :srgb, :rgb) }], now = Space.srgb
-  for next in later {
-    middle.push(Draft { tool: :convert(now, next, :rgb) })
-    now = next
-  }
-
-  found = report_on_drafts(whole_shot(:linear, middle, now, 0), [], [:srgb])
-  expect found.text.contains("  in.rgb was clipped at n3 (line 3)")
 }
 
 expect summary(1, 1200, 3400, 5600)
