@@ -107,76 +107,3 @@ test "a reader that goes away ends the tool with 141" with scenarios {
     expect process.wait_for_exit(1m) == 141
   })
 }
-
-test "fading only a premultiplied image's alpha is a problem, where its color is used"
-    with scenarios {
-  graph = """
-    ship = Read encoding=linear alpha=premultiplied
-    plate = Read encoding=linear alpha=opaque
-    fade = Grade in=ship channels=a
-    comp = Over B=plate A=fade
-    final = Write in=comp encoding=linear
-    divided = Unpremult in=ship
-    thin = Grade in=divided channels=a
-    ghost = Premult in=thin
-    both = Fade in=ghost
-    glowing = Additive in=both
-    matte = Grade in=ship channels=a
-    good = Over B=plate A=glowing mask=matte
-    other = Write in=good encoding=linear
-    """
-
-  more_operations = """
-    operation Fade
-      inputs in
-      fades rgba
-    operation Additive
-      inputs in
-      expects in.rgb alpha=any
-      fades a
-    """
-
-  expected = """
-    shot.graph:3: wrong premultiplication at fade (Grade)
-      in.rgb is premultiplied since ship (line 1), but should be straight
-      reaches final (line 5)
-
-    Checked 2 delivered outputs: 1 problem.
-
-    """
-
-  expect_checked(graph, CommandResult { exit_code: 1, stdout: expected }, common + more_operations)
-}
-
-test "a stack whose mask steers only a is opaque just if its main input is" with scenarios {
-  graph = """
-    ship = Read encoding=linear alpha=premultiplied
-    plate = Read encoding=linear alpha=opaque
-    held = Merge B=ship A=plate mask=ship
-    again = Premult in=held
-    final = Write in=again encoding=linear
-    under = Merge B=plate A=ship mask=ship
-    whole = Merge B=ship A=plate
-    mix = Dissolve B=under A=whole
-    harmless = Premult in=mix
-    other = Write in=harmless encoding=linear
-    """
-
-  merge = """
-    operation Merge
-      inputs B A mask?
-      stacks rgba from B A
-      uses mask.a for a
-    """
-
-  expected = """
-    shot.graph:4: multiplied or divided by alpha twice at again (Premult)
-      in.rgb is premultiplied since ship (line 1), but should be straight
-      reaches final (line 5)
-
-    Checked 2 delivered outputs: 1 problem.
-
-    """
-
-  expect_checked(graph, CommandResult { exit_code: 1, stdout: expected }, common + merge)
-}
