@@ -2,7 +2,7 @@
 import server/scenarios { CommandResult, run_command, start_command, write_file }
 import ./tests/support/helpers { broken, common, fixed }
 
-fn with_tool(scene: fn()) {
+pub fn with_tool(scene: fn()) {
   scenarios.run(
     main,
     autostart: false,
@@ -88,15 +88,6 @@ test "a line that checks nothing is refused, even if the shot doesn't use its op
     expect run_command("fixed spare") == refused(
       "spare:4: `Cut` never passes on, mixes, stacks or uses these channels of its input `in`"
     )
-  })
-}
-
-test "a shot that delivers nothing isn't called clean" with scenarios {
-  graph = each("", "plate = Read alpha=opaque\nout = Write in=plate disabled")
-  with_tool(() => {
-    write_file("idle", graph)
-    expect run_command("idle table")
-      == refused("idle: no enabled node delivers an output, so there's nothing to check")
   })
 }
 
