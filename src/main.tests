@@ -2,7 +2,7 @@
 import server/scenarios { CommandResult, run_command, start_command, write_file }
 import ./tests/support/helpers { broken, common, fixed }
 
-pub fn with_tool(scene: fn()) {
+fn with_tool(scene: fn()) {
   scenarios.run(
     main,
     autostart: false,

@@ -3,7 +3,7 @@ import server/scenarios { CommandResult }
 import /src/main { expect_checked, refused }
 import ./support/drafts { Draft, Space }
 import ./support/drawn_shots { Tweak, report_on_drafts, tweaked_signoffs, whole_shot }
-import ./support/helpers { report_lines }
+import ./support/helpers { common, report_lines }
 
 test "a shot whose mismatches are all accepted exits with 0" with scenarios {
   graph = """
@@ -289,6 +289,45 @@ test "a layer needs no line of its own if it's first, or is what's expected" wit
     """
 
   expect_checked(graph, CommandResult { stdout: expected })
+}
+
+test "a layer that's a channel a has the very state expected only if that's premultiplied"
+    with scenarios {
+  graph = """
+    smoke = Read encoding=linear alpha=straight
+    ship = Read encoding=linear alpha=premultiplied
+    one = Tint B=smoke A=ship want=premultiplied
+    two = Tint B=smoke A=ship want=straight
+    first = Write in=one encoding=linear alpha=straight
+    second = Write in=two encoding=linear alpha=straight
+    accept alpha=straight since=smoke at=one at=two because it's only a tint
+    """
+
+  tint = """
+    operation Tint
+      inputs B A
+      settings want
+      mixes r from B.r A.a
+      expects A.a alpha=$want
+    """
+
+  expected = """
+    shot.graph:3: accepted: layers differ in premultiplication at one (Tint)
+      B.r is straight since smoke (line 1)
+      A.a is premultiplied since ship (line 2)
+      reaches first (line 5)
+      because it's only a tint (line 7)
+
+    shot.graph:4: layers differ in premultiplication at two (Tint)
+      B.r is straight since smoke (line 1)
+      A.a is premultiplied since ship (line 2)
+      reaches second (line 6)
+
+    Checked 2 delivered outputs: 1 problem, 1 accepted.
+
+    """
+
+  expect_checked(graph, CommandResult { exit_code: 1, stdout: expected }, common + tint)
 }
 
 test "a fade of a premultiplied image's alpha can be accepted" with scenarios {

@@ -1,4 +1,6 @@
 // What a disabled node passes on, and the missing image of a disabled source.
+import server/scenarios { CommandResult }
+import /src/main { expect_checked, refused }
 import ./support/helpers { reported }
 
 test "disabling a conversion undoes it, and disabling a merge drops its other layer" {
@@ -56,4 +58,39 @@ test "a Blur doesn't get a disabled source reported again for its alpha" {
       "  rgba is missing, since a disabled source has no input to pass through",
       "  reaches final (line 5)",
     ]
+}
+
+test "a missing image's a is no longer opaque once it's faded" with scenarios {
+  graph = """
+    plate = Read disabled
+    half = Grade in=plate channels=a
+    copy = Shuffle in=half r=a
+    final = Write in=copy encoding=linear alpha=straight
+    """
+
+  expected = """
+    shot.graph:1: unknown encoding at plate (Read)
+      rgba is missing, since a disabled source has no input to pass through
+      reaches final (line 4)
+
+    shot.graph:4: wrong premultiplication at final (Write)
+      in.r is premultiplied since half (line 2), but should be straight
+      reaches final (line 4)
+
+    Checked 1 delivered output: 2 problems.
+
+    """
+
+  expect_checked(graph, CommandResult { exit_code: 1, stdout: expected })
+}
+
+test "a loop is refused even if it runs through a disabled node" with scenarios {
+  graph = """
+    plate = Read encoding=linear alpha=opaque
+    comp = Over B=plate A=soft disabled
+    soft = Blur in=comp
+    final = Write in=soft encoding=linear
+    """
+
+  expect_checked(graph, refused("shot.graph:2: these nodes form a loop: comp, soft"))
 }

@@ -1,4 +1,6 @@
 // Conversions that are repeated, and encodings that aren't known.
+import server/scenarios { CommandResult }
+import /src/main { expect_checked }
 import ./support/helpers { reported }
 
 test "a repeated conversion points at the first one" {
@@ -56,4 +58,30 @@ test "a misspelled expectation isn't taken as met" {
       "  in.rgb should be sRGB, which isn't one of the table's encodings",
       "  reaches out (line 2)",
     ]
+}
+
+test "expecting an unknown encoding is reported only if the channel has another" with scenarios {
+  graph = """
+    plate = Read encoding=slog3 alpha=opaque
+    lin = Colorspace in=plate from=slog3 to=linear
+    final = Write in=lin encoding=linear
+    raw = Write in=plate encoding=slog3
+    card = Read encoding=srgb alpha=opaque
+    web = Write in=card encoding=sRGB
+    """
+
+  expected = """
+    shot.graph:1: unknown encoding at plate (Read)
+      rgb is slog3, which isn't one of the table's encodings
+      reaches final (line 3), raw (line 4)
+
+    shot.graph:6: unknown encoding at web (Write)
+      in.rgb should be sRGB, which isn't one of the table's encodings
+      reaches web (line 6)
+
+    Checked 3 delivered outputs: 2 problems.
+
+    """
+
+  expect_checked(graph, CommandResult { exit_code: 1, stdout: expected })
 }

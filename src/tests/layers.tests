@@ -22,6 +22,53 @@ test "mismatched layers show where both states began" {
     ]
 }
 
+test "a node has one problem of each kind, in a fixed order" with scenarios {
+  graph = """
+    final = Write in=both encoding=any alpha=any highlights=any
+    both = Screen B=smoke A=ship to=aces
+    smoke = Read encoding=srgb alpha=straight highlights=clipped
+    ship = Read encoding=linear alpha=premultiplied
+    """
+
+  screen = """
+    operation Screen
+      inputs B A
+      settings to
+      mixes rgba from B A
+      expects B.rgb encoding=linear alpha=premultiplied highlights=intact
+      produces rgb encoding=$to
+    """
+
+  expected = """
+    shot.graph:2: unknown encoding at both (Screen)
+      rgb is aces, which isn't one of the table's encodings
+      reaches final (line 1)
+
+    shot.graph:2: layers differ in encoding at both (Screen)
+      B.rgb is srgb since smoke (line 3), but should be linear
+      A.rgb is linear since ship (line 4)
+      reaches final (line 1)
+
+    shot.graph:2: layers differ in premultiplication at both (Screen)
+      B.rgb is straight since smoke (line 3), but should be premultiplied
+      A.rgb is premultiplied since ship (line 4)
+      reaches final (line 1)
+
+    shot.graph:2: highlights lost at both (Screen)
+      B.rgb was clipped at smoke (line 3), but should be intact
+      reaches final (line 1)
+
+    Checked 1 delivered output: 4 problems.
+
+    """
+
+  expect_checked(
+    graph.replace("\n", "\r\n"),
+    CommandResult { exit_code: 1, stdout: expected },
+    common + screen,
+  )
+}
+
 test "a line that a node may leave in force is accepted, and is checked" {
   expect reported(
     [
