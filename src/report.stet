@@ -1,22 +1,16 @@
-// Words a shot's problems for an artist.
+// Words a shot's problems for an artist, and counts them. verdicts.stet decides which are shown,
+// and which of those fail the shot.
 import ./color { Channel, Encoding }
-import ./complaints
 import ./faults { Fault }
-import ./findings { Finding }
-import ./flow { Flow, NodeId, Step, StepId, Tap }
+import ./findings
+import ./flow { Flow, NodeId, StepId, Tap }
 import ./matching { AcceptId, Matcher }
 import ./problems { Clips, Problem }
 import ./shot { Shot }
 import ./tracing { State }
+import ./verdicts { Standing, Verdict }
 
 pub data Report { text: Text, problem_count: Size, accepted_count: Size, note_count: Size }
-
-// Only a problem fails the shot.
-table Standing | prefix: Str {
-  problem      | ""
-  accepted     | "accepted: "
-  note         | "note: "
-}
 
 // A paragraph of the report, about one of the graph's lines.
 data Block { line: Int, standing: Standing, text: Text }
@@ -36,6 +30,12 @@ table title(fault: Fault) -> Str {
   :alpha(:repeated)          => "multiplied or divided by alpha twice"
   :alpha(:unexpected)        => "wrong premultiplication"
   :lost_highlights           => "highlights lost"
+}
+
+table prefix(standing: Standing) -> Str {
+  :problem  => ""
+  :accepted => "accepted: "
+  :note     => "note: "
 }
 
 pub fn write(file_name: Str, shot: Shot, flow: Flow) -> Report {
@@ -113,22 +113,14 @@ fn Reporter.blocks(self, file_name: Str) -> List<Block> {
   }
 
   // Sorting loses no block, and repeats none.
-  spec parts = @problem_blocks(file_name, @problems())
+  spec parts = @problem_blocks(file_name, verdicts.shown_problems(@shot, @flow, @states))
   claim is_permutation(
     result,
     parts.0 + parts.1.map(id => stale_block(file_name, @shot.accepts[id].line)),
   )
   claim result.map(block => block.line).is_sorted()
 
-  shown = @problems()
-  prove if findings.has_delivered_unknown(@flow, @states) {
-    any problem in shown {
-      any finding in problem.findings {
-        finding.fault == :unknown_encoding and not finding.reaches.is_empty()
-      }
-    }
-  }
-
+  shown = verdicts.shown_problems(@shot, @flow, @states)
   (judged, stale) = @problem_blocks(file_name, shown)
   spec of_problems = judged
   var blocks = judged + stale.map(id => stale_block(file_name, @shot.accepts[id].line))
@@ -137,7 +129,8 @@ fn Reporter.blocks(self, file_name: Str) -> List<Block> {
   blocks
 }
 
-// Returns a block for each problem, and the accept lines that match none of them.
+// Returns a block for each problem, and the accept lines that match none of them. Each is worded as
+// soon as it has its verdict, so that only one problem's clips are in memory at a time.
 fn Reporter.problem_blocks(
   self,
   file_name: Str,
@@ -170,69 +163,31 @@ fn Reporter.problem_blocks(
     }
 
     clips = problem.clips(@flow, @states)
-    blocks.push(@problem_block(file_name, problem, clips, @reasons(problem, clips, edit matcher)))
+    verdict = verdicts.decide(problem, clips, @flow, @states, edit matcher)
+    blocks.push(@problem_block(file_name, problem, clips, verdict))
   }
 
   (blocks, matcher.stale_lines())
 }
 
-// Returns the accept lines that match the problem, or none if they don't accept it.
-fn Reporter.reasons(
-  self,
-  problem: Problem,
-  clips: Clips,
-  edit matcher: Matcher,
-) -> List<AcceptId>? {
-  proved require every from, nodes in clips { problems.are_clips_of(nodes, @flow, @states, from) }
-  proved require every finding in problem.findings { problems.belongs_in(finding, problem, @flow) }
-
-  claim identical(matcher.lines, old matcher.lines)
-  claim if result is not none {
-    not matcher.lines.is_empty() and every finding in problem.findings {
-      matching.is_signed_off(finding, matcher.lines, @flow, @states)
-    }
-  }
-
-  if matcher.lines.is_empty() { return none }
-  complaint = try complaints.of(problem, clips, @flow, @states)
-  reasons = try matcher.judge(complaint)
-  prove every finding in problem.findings {
-    matching.is_signed_off(finding, matcher.lines, @flow, @states)
-  } by {
-    matching.accepted_is_signed_off(complaint, problem, finding, matcher.lines, @flow, @states)
-  }
-
-  reasons
-}
-
-// `reasons` has the accept lines that match the problem, if they accept it.
 fn Reporter.problem_block(
   self,
   file_name: Str,
   problem: Problem,
   clips: Clips,
-  reasons: List<AcceptId>?,
+  verdict: Verdict,
 ) -> Block {
   claim @shot.nodes.get(problem.node)?.line == result.line
-  claim (result.standing == :note) == problem.is_note()
-  claim if result.standing == :accepted { reasons is not none }
+  claim result.standing == verdict.standing
   claim result.text.starts_with(@opening(file_name, problem, clips, result.standing))
 
-  standing: Standing = if problem.is_note() {
-    :note
-  } else if reasons is none {
-    :problem
-  } else {
-    :accepted
-  }
-
   line = @shot.nodes[problem.node].line
-  var text = @opening(file_name, problem, clips, standing)
-  for id in reasons else [] {
+  var text = @opening(file_name, problem, clips, verdict.standing)
+  for id in verdict.reasons {
     text.add("  because {@shot.accepts[id].reason} (line {@shot.accepts[id].line})\n")
   }
 
-  Block { line, standing, text: text + "\n" }
+  Block { line, standing: verdict.standing, text: text + "\n" }
 }
 
 fn Reporter.opening(
@@ -242,7 +197,7 @@ fn Reporter.opening(
   clips: Clips,
   standing: Standing,
 ) -> Text {
-  "{file_name}:{@shot.nodes[problem.node].line}: {standing.prefix}{@describe(problem, clips)}"
+  "{file_name}:{@shot.nodes[problem.node].line}: {prefix(standing)}{@describe(problem, clips)}"
 }
 
 fn stale_block(file_name: Str, line: Int) -> Block {
@@ -251,30 +206,6 @@ fn stale_block(file_name: Str, line: Int) -> Block {
     standing: :note,
     text: "{file_name}:{line}: note: accept line matches no problem\n\n",
   }
-}
-
-// Returns the problems and the notes, in the order of the graph's lines.
-fn Reporter.problems(self) -> List<Problem> {
-  spec found = findings.find(@flow, @states)
-
-  // Only a disabled source that reaches no output is left out. It has no encoding to be unsure of.
-  claim every finding in found {
-    result.any(problem => problem.findings.has(finding))
-      or (finding.reaches.is_empty() and @shot.nodes[@flow.steps[finding.step].node].is_disabled)
-  }
-
-  claim every problem in result {
-    not problem.findings.is_empty() and every finding in problem.findings {
-      found.has(finding) and problems.belongs_in(finding, problem, @flow)
-    }
-  }
-
-  claim problems.is_in_order(result)
-  claim result.any(problem => not problem.is_note()) == findings.has_delivered_fault(@flow, @states)
-
-  var gathered = problems.gather(findings.find(@flow, @states), @flow)
-  gathered.retain(problem => not (problem.is_note() and @shot.nodes[problem.node].is_disabled))
-  gathered
 }
 
 // Returns what there is to say about a problem, and the channels that each remark is true of.
@@ -382,13 +313,7 @@ spec fn Reporter.names_start(self, text: Str, state: Str, began: StepId) -> Bool
     and text.starts_with("is {state} since {node.name} (line {node.line})")
 }
 
-// The block is a note just if the problem is, and is accepted only if all of that is signed off.
 spec fn Reporter.is_fair(self, block: Block, problem: Problem) -> Bool {
   @shot.nodes.get(problem.node)?.line == block.line
-    and (block.standing == :note)
-      == (every finding in problem.findings { finding.reaches.is_empty() })
-    and (block.standing != :accepted
-      or (not @shot.accepts.is_empty() and every finding in problem.findings {
-        matching.is_signed_off(finding, @shot.accepts, @flow, @states)
-      }))
+    and verdicts.is_fair(block.standing, problem, @shot.accepts, @flow, @states)
 }
