@@ -252,23 +252,17 @@ fn Reporter.describe_tap(self, tap: Tap, fault: Fault, is_layer: Bool, clips: Cl
   }
 
   state = @states[tap.from]
+  is_differing_layer = is_layer and fault is :encoding(:between_layers) | :alpha(:between_layers)
   match fault {
-    :encoding(conflict) => {
-      encoding = try faults.comparable_encoding(state)
-      found = "is {encoding.label()} since {@place_of(state.encoding.began)}"
-      if faults.has_wrong_encoding(tap, state) and tap.expects.encoding is some(expected) {
-        return "{found}, but should be {expected.label()}"
-      }
-
-      if is_layer and conflict == :between_layers { found } else { none }
+    :encoding(_) => {
+      found = try faults.comparable_encoding(state)
+      wanted = if faults.has_wrong_encoding(tap, state) { tap.expects.encoding } else { none }
+      @describe_state(found.label(), state.encoding.began, wanted?.label(), is_differing_layer)
     }
-    :alpha(conflict) => {
-      found = "is {try faults.comparable_alpha(state)} since {@place_of(state.alpha.began)}"
-      if faults.has_wrong_alpha(tap, state) and tap.expects.alpha is some(expected) {
-        return "{found}, but should be {expected}"
-      }
-
-      if is_layer and conflict == :between_layers { found } else { none }
+    :alpha(_) => {
+      found = try faults.comparable_alpha(state)
+      wanted = if faults.has_wrong_alpha(tap, state) { tap.expects.alpha } else { none }
+      @describe_state(found.name, state.alpha.began, wanted?.name, is_differing_layer)
     }
     :lost_highlights => {
       if not faults.misses_highlights(tap, state) { return none }
@@ -279,6 +273,20 @@ fn Reporter.describe_tap(self, tap: Tap, fault: Fault, is_layer: Bool, clips: Cl
       "should be {expected.label()}, which isn't one of the table's encodings"
     }
   }
+}
+
+// An encoding or an alpha state gets a remark if another is wanted, or if it's one of the layers
+// that differ.
+fn Reporter.describe_state(
+  self,
+  found: Str,
+  began: StepId,
+  wanted: Str?,
+  is_differing_layer: Bool,
+) -> Text? {
+  if wanted is none and not is_differing_layer { return none }
+  text = "is {found} since {@place_of(began)}"
+  if wanted is some(state) { "{text}, but should be {state}" } else { text }
 }
 
 // The title, the remarks and the outputs, which no accept line changes.
@@ -317,3 +325,6 @@ spec fn Reporter.is_fair(self, block: Block, problem: Problem) -> Bool {
   @shot.nodes.get(problem.node)?.line == block.line
     and verdicts.is_fair(block.standing, problem, @shot.accepts, @flow, @states)
 }
+
+expect summary(1, 1200, 3400, 5600)
+  == "Checked 1 delivered output: 1,200 problems, 3,400 accepted, 5,600 notes.\n"
