@@ -4,16 +4,23 @@ import ./findings { Finding }
 import ./flow { Flow, NodeId, StepId }
 import ./tracing { State }
 
-// All of a node's findings of one kind.
-pub data Problem { node: NodeId, kind: Int, findings: List<Finding> }
+// What a problem is about. A node's problems are listed in this order.
+pub type Kind = unknown_encoding | encoding | alpha | highlights
 
-// A node's problems are listed in the order of their kinds. Of two conflicts of one kind, the first
-// gives the title.
-table rank(fault: Fault) -> (Int, Int) {
-  :unknown_encoding   => (0, 0)
-  :encoding(conflict) => (1, Int(conflict))
-  :alpha(conflict)    => (2, Int(conflict))
-  :lost_highlights    => (3, 0)
+// All of a node's findings of one kind.
+pub data Problem { node: NodeId, kind: Kind, findings: List<Finding> }
+
+table kind_of(fault: Fault) -> Kind {
+  :unknown_encoding => :unknown_encoding
+  :encoding(_)      => :encoding
+  :alpha(_)         => :alpha
+  :lost_highlights  => :highlights
+}
+
+// Of a problem's faults, the one of lowest rank gives the title.
+table rank(fault: Fault) -> Int {
+  :encoding(conflict) or :alpha(conflict) => Int(conflict)
+  :unknown_encoding or :lost_highlights   => 0
 }
 
 // Returns the problems in the order of the graph's lines.
@@ -31,9 +38,9 @@ pub fn gather(found: [Finding], flow: Flow) -> List<Problem> {
   // No two problems are of the same node and kind, so no finding is in two of them.
   claim is_in_order(result)
 
-  groups = found.group_by(finding => (flow.steps[finding.step].node, rank(finding.fault).0))
+  groups = found.group_by(finding => (flow.steps[finding.step].node, kind_of(finding.fault)))
   var problems = groups.map((key, group) => Problem { node: key.0, kind: key.1, findings: group })
-  problems.sort_by(problem => (problem.node, problem.kind))
+  problems.sort_by(problem => (problem.node, Int(problem.kind)))
   problems
 }
 
@@ -90,12 +97,14 @@ fn clipping_nodes(flow: Flow, states: [State], id: StepId) -> Set<NodeId> {
 pub fn Problem.is_note(self) -> Bool { @findings.all(finding => finding.reaches.is_empty()) }
 
 pub spec fn belongs_in(finding: Finding, problem: Problem, flow: Flow) -> Bool {
-  flow.steps.get(finding.step)?.node == problem.node and rank(finding.fault).0 == problem.kind
+  flow.steps.get(finding.step)?.node == problem.node and kind_of(finding.fault) == problem.kind
 }
 
 pub spec fn is_in_order(problems: [Problem]) -> Bool {
   every at, problem in problems {
-    every earlier in problems[..at] { (earlier.node, earlier.kind) < (problem.node, problem.kind) }
+    every earlier in problems[..at] {
+      (earlier.node, Int(earlier.kind)) < (problem.node, Int(problem.kind))
+    }
   }
 }
 
