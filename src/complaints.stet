@@ -1,4 +1,14 @@
 // What a problem's remarks say, and how much of that has to be covered for it to be accepted.
+//
+// Something that's wrong goes through four forms, each made from the one before:
+// - A fault (faults.stet) is what's wrong at one step, which is one channel of one node. It's there
+//   whether or not anything uses that channel.
+// - A finding (findings.stet) is a fault that matters, with its step and the outputs that it
+//   reaches. A mismatch matters only if it reaches an output, and an unknown encoding always does.
+// - A problem (problems.stet) is all of a node's findings of one kind. It's a paragraph of the
+//   report, and verdicts.stet says whether it fails the shot, is accepted or is only a note.
+// - A complaint is a problem in the terms of accept lines: which states, since which nodes. It's
+//   what matching.stet looks up, and an unknown encoding has none.
 import ./accepts { Cause, Quality }
 import ./faults { Fault }
 import ./findings { Finding }
@@ -9,8 +19,9 @@ import ./tracing { State }
 pub data Complaint {
   node: NodeId,
   outputs: List<NodeId>,
-  // Each clip, each state that should be something else, and each stray layer's state.
-  broken: Set<Cause> = Set(),
+  // The causes that each need an accept line: those that break an expectation, such as a clip, and
+  // those of stray layers, which may break none.
+  must_cover: Set<Cause> = Set(),
   // The states of the layers, for each channel of the result whose layers differ.
   mixes: List<List<Cause>> = [],
 }
@@ -22,9 +33,9 @@ pub fn of(problem: Problem, clips: Clips, flow: Flow, states: [State]) -> Compla
   claim (result is none) == problem.findings.any(finding => finding.fault == :unknown_encoding)
   claim if result is some(complaint) { is_complaint_of(complaint, problem, flow, states) }
 
-  var broken = Set<Cause>(), mixes = List<List<Cause>>()
+  var must_cover = Set<Cause>(), mixes = List<List<Cause>>()
   for done, finding in problem.findings {
-    invariant has_broken(broken, problem.findings[..done], flow, states)
+    invariant lists_all_to_cover(must_cover, problem.findings[..done], flow, states)
 
     // The prover can find this one by itself, but it shows what `mixes` holds.
     invariant has_mixes(mixes, problem.findings[..done], flow, states)
@@ -33,17 +44,18 @@ pub fn of(problem: Problem, clips: Clips, flow: Flow, states: [State]) -> Compla
     if fault == :unknown_encoding { return none }
 
     step = flow.steps[finding.step]
-    broken.extend(broken_at(step, fault, clips, flow, states))
+    must_cover.extend(broken_at(step, fault, clips, flow, states))
 
     if fault is :encoding(:between_layers) | :alpha(:between_layers) {
-      broken.extend(strays(step, fault, flow, states))
+      must_cover.extend(strays(step, fault, flow, states))
       mixes.push(layer_causes(step, fault, flow, states))
     }
   }
 
-  Complaint { node: problem.node, outputs: problem.reaches().keys(), broken, mixes }
+  Complaint { node: problem.node, outputs: problem.reaches().keys(), must_cover, mixes }
 }
 
+// The causes that break what the step expects of its layers and guides.
 fn broken_at(step: Step, fault: Fault, clips: Clips, flow: Flow, states: [State]) -> List<Cause> {
   proved require every from, nodes in clips { problems.are_clips_of(nodes, flow, states, from) }
 
@@ -64,6 +76,21 @@ fn broken_at(step: Step, fault: Fault, clips: Clips, flow: Flow, states: [State]
   }
 
   causes
+}
+
+fn broken_by(tap: Tap, fault: Fault, clips: Clips, flow: Flow, states: [State]) -> List<Cause> {
+  proved require every from, nodes in clips { problems.are_clips_of(nodes, flow, states, from) }
+
+  claim every cause: Cause { result.has(cause) == breaks(cause, tap, fault, flow, states) }
+
+  state = states[tap.from]
+  if fault == :lost_highlights and faults.misses_highlights(tap, state) {
+    return clips[tap.from].map(since => Cause { quality: :clipped, since })
+  }
+
+  is_wrong = (fault is :encoding(_) and faults.has_wrong_encoding(tap, state))
+    or (fault is :alpha(_) and faults.has_wrong_alpha(tap, state))
+  if is_wrong and cause_in(state, fault, flow) is some(cause) { [cause] } else { [] }
 }
 
 fn layer_causes(step: Step, fault: Fault, flow: Flow, states: [State]) -> List<Cause> {
@@ -98,21 +125,6 @@ fn is_expected(quality: Quality, tap: Tap) -> Bool {
   }
 }
 
-fn broken_by(tap: Tap, fault: Fault, clips: Clips, flow: Flow, states: [State]) -> List<Cause> {
-  proved require every from, nodes in clips { problems.are_clips_of(nodes, flow, states, from) }
-
-  claim every cause: Cause { result.has(cause) == breaks(cause, tap, fault, flow, states) }
-
-  state = states[tap.from]
-  if fault == :lost_highlights and faults.misses_highlights(tap, state) {
-    return clips[tap.from].map(since => Cause { quality: :clipped, since })
-  }
-
-  is_wrong = (fault is :encoding(_) and faults.has_wrong_encoding(tap, state))
-    or (fault is :alpha(_) and faults.has_wrong_alpha(tap, state))
-  if is_wrong and cause_in(state, fault, flow) is some(cause) { [cause] } else { [] }
-}
-
 // The encoding or the alpha state that the fault is about, unless it's one that isn't compared.
 fn cause_in(state: State, fault: Fault, flow: Flow) -> Cause? {
   claim every cause: Cause { (result == cause) == is_cause_in(cause, state, fault, flow) }
@@ -134,27 +146,27 @@ fn cause_in(state: State, fault: Fault, flow: Flow) -> Cause? {
 pub fn Complaint.causes(self) -> Set<Cause> {
   claim every cause: Cause { result.has(cause) == @gives(cause) }
 
-  var causes = copy @broken
+  var causes = copy @must_cover
   for layers in @mixes { causes.extend(layers) }
   causes
 }
 
 pub fn Complaint.is_excused_by(self, covered: Set<Cause>) -> Bool {
   claim result
-    == (covered.has_all(@broken) and every layers in @mixes {
+    == (covered.has_all(@must_cover) and every layers in @mixes {
       every a in layers {
         every b in layers { covered.has(a) or covered.has(b) or a.quality == b.quality }
       }
     })
 
-  covered.has_all(@broken) and @mixes.all(layers => {
+  covered.has_all(@must_cover) and @mixes.all(layers => {
     left = layers.filter(layer => not covered.has(layer))
     left.all(layer => layer.quality == left[0].quality)
   })
 }
 
 pub spec fn Complaint.gives(self, cause: Cause) -> Bool {
-  @broken.has(cause) or any layers in @mixes { layers.has(cause) }
+  @must_cover.has(cause) or any layers in @mixes { layers.has(cause) }
 }
 
 // Whether the complaint has all that the problem's findings say, and nothing else.
@@ -169,17 +181,23 @@ pub spec fn is_complaint_of(
       complaint.outputs.has(output)
         == any finding in problem.findings { finding.reaches.has(output) }
     })
-    and has_broken(complaint.broken, problem.findings, flow, states)
+    and lists_all_to_cover(complaint.must_cover, problem.findings, flow, states)
     and has_mixes(complaint.mixes, problem.findings, flow, states)
 }
 
-pub spec fn has_broken(broken: Set<Cause>, found: [Finding], flow: Flow, states: [State]) -> Bool {
+pub spec fn lists_all_to_cover(
+  causes: Set<Cause>,
+  found: [Finding],
+  flow: Flow,
+  states: [State],
+) -> Bool {
   every cause: Cause {
-    broken.has(cause) == any finding in found { is_broken_in(cause, finding, flow, states) }
+    causes.has(cause) == any finding in found { must_be_covered(cause, finding, flow, states) }
   }
 }
 
-pub spec fn is_broken_in(cause: Cause, finding: Finding, flow: Flow, states: [State]) -> Bool {
+// Whether the cause breaks an expectation of the finding's step, or is in a stray layer there.
+pub spec fn must_be_covered(cause: Cause, finding: Finding, flow: Flow, states: [State]) -> Bool {
   step = flow.steps.get(finding.step) else return false
   (any tap in step.layers + step.guides { breaks(cause, tap, finding.fault, flow, states) })
     or (is_between_layers(finding) and is_stray(cause, step, finding.fault, flow, states))

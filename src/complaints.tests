@@ -23,13 +23,13 @@ test "a complaint has the states and the clips that its remarks give" {
     "out = Write in=comp encoding=linear channels=rg",
   ])
     == [
-      Complaint { node: 3, outputs: [4], broken: Set.of([layers[1]]), mixes: [layers, layers] },
+      Complaint { node: 3, outputs: [4], must_cover: Set.of([layers[1]]), mixes: [layers, layers] },
       Complaint {
         node: 3,
         outputs: [4],
-        broken: Set.of([Cause { quality: :alpha(:straight), since: 1 }]),
+        must_cover: Set.of([Cause { quality: :alpha(:straight), since: 1 }]),
       },
-      Complaint { node: 4, outputs: [4], broken: Set.of([clipped(0), clipped(2)]) },
+      Complaint { node: 4, outputs: [4], must_cover: Set.of([clipped(0), clipped(2)]) },
     ]
 }
 
@@ -38,8 +38,8 @@ test "an unknown encoding has nothing to accept" {
     == [none, none]
 }
 
-test "all that's broken has to be covered" {
-  complaint = Complaint { node: 2, outputs: [2], broken: Set.of([clipped(0), clipped(1)]) }
+test "each cause that needs a line has to be covered" {
+  complaint = Complaint { node: 2, outputs: [2], must_cover: Set.of([clipped(0), clipped(1)]) }
   expect complaint.is_excused_by(Set.of([clipped(1), clipped(0)]))
   expect not complaint.is_excused_by(Set.of([clipped(each(0, 1)), clipped(2)]))
 }

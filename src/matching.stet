@@ -194,7 +194,7 @@ pub spec fn is_covered(cause: Cause, complaint: Complaint, lines: [Accept]) -> B
 }
 
 pub spec fn is_accepted(complaint: Complaint, lines: [Accept]) -> Bool {
-  (every cause in complaint.broken { is_covered(cause, complaint, lines) })
+  (every cause in complaint.must_cover { is_covered(cause, complaint, lines) })
     and every layers in complaint.mixes {
       every a in layers {
         every b in layers {
@@ -217,7 +217,7 @@ pub spec fn is_signed_off(finding: Finding, lines: [Accept], flow: Flow, states:
 
   step = flow.steps.get(finding.step) else return false
   finding.fault != :unknown_encoding and every cause: Cause {
-    if complaints.is_broken_in(cause, finding, flow, states) {
+    if complaints.must_be_covered(cause, finding, flow, states) {
       any line in lines {
         line.cause == cause
           and (line.at.is_empty() or line.at.has(step.node))

@@ -5,7 +5,7 @@ fn accept(since: NodeId, at: [NodeId] = [], outputs: [NodeId] = []) -> Accept {
 }
 
 fn lost(node: NodeId, clips: [NodeId], outputs: List<NodeId>) -> Complaint {
-  Complaint { node, outputs, broken: Set.of(clips.map(since => clipped(since))) }
+  Complaint { node, outputs, must_cover: Set.of(clips.map(since => clipped(since))) }
 }
 
 test "a line matches only its own cause, at its own nodes" {

@@ -44,7 +44,7 @@ pub fn write(file_name: Str, shot: Shot, flow: Flow) -> Report {
     (result.problem_count > 0) == findings.has_delivered_fault(flow, tracing.trace_states(flow))
   }
 
-  // Accept lines never make a problem, and a shot passes only if they name all that's broken.
+  // Accept lines never make a problem, and a shot passes only if each finding is signed off.
   spec states = tracing.trace_states(flow)
   claim if result.problem_count > 0 { findings.has_delivered_fault(flow, states) }
   claim if findings.has_delivered_unknown(flow, states) { result.problem_count > 0 }
