@@ -84,34 +84,7 @@ pub fn Matcher.judge(edit self, complaint: Complaint) -> List<AcceptId>? {
   allowed = @allowed[complaint.outputs]
   matched = labels.filter(label => not allowed[label].is_empty())
   covered = Set.of(matched.map(label => label.0))
-  prove every id: AcceptId {
-    is_match(@lines, id, complaint)
-      == any label in labels { is_allowed(@lines, id, label, complaint.outputs) }
-  } by {
-    match_is_filed(@lines, @filed, complaint, labels, id)
-  }
-
-  prove every label in labels {
-    every id: AcceptId {
-      allowed[label].has(id) == is_allowed(@lines, id, label, complaint.outputs)
-    }
-  }
-
-  prove every id: AcceptId {
-    is_match(@lines, id, complaint) == any label in matched { lists(allowed, label, id) }
-  }
-
-  prove every label in matched {
-    is_match(@lines, allowed[label][0], complaint) and @lines[allowed[label][0]].cause == label.0
-  }
-
-  prove every label in matched { is_covered(label.0, complaint, @lines) }
-  prove every cause in covered { is_covered(cause, complaint, @lines) }
-  prove every id, line in @lines {
-    if is_match(@lines, id, complaint) { covered.has(line.cause) }
-  }
-
-  prove every cause: Cause { covered.has(cause) == is_covered(cause, complaint, @lines) }
+  proof lookup_finds_matches(@lines, @filed, complaint, labels, allowed, @used, matched, covered)
   if not complaint.is_excused_by(covered) { return none }
   lines_under(matched, allowed)
 }
@@ -213,8 +186,6 @@ pub spec fn stays_within(line: Accept, outputs: [NodeId]) -> Bool {
 // Whether each clip, broken expectation and stray layer in the finding has a line that names it,
 // and that allows this node and all these outputs. That's never so of an unknown encoding.
 pub spec fn is_signed_off(finding: Finding, lines: [Accept], flow: Flow, states: [State]) -> Bool {
-  opaque
-
   step = flow.steps.get(finding.step) else return false
   finding.fault != :unknown_encoding and every cause: Cause {
     if complaints.must_be_covered(cause, finding, flow, states) {

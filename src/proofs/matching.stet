@@ -42,6 +42,65 @@ spec fn are_filed_labels(labels: [Label], complaint: Complaint, filed: Index) ->
   }
 }
 
+// The labels that `Matcher.judge` keeps hold just the lines that match, and give just the causes
+// that those lines cover.
+proof fn lookup_finds_matches(
+  lines: [Accept],
+  filed: Index,
+  complaint: Complaint,
+  labels: [Label],
+  allowed: Index,
+  used: Set<AcceptId>,
+  matched: [Label],
+  covered: Set<Cause>,
+) {
+  require files_all(filed, lines) and are_filed_labels(labels, complaint, filed)
+  require is_current(allowed, complaint.outputs, lines, used)
+  require every label in labels { allowed.has(label) }
+  require matched == labels.filter(label => not allowed[label].is_empty())
+  require every cause: Cause {
+    covered.has(cause) == any label in matched { label.0 == cause }
+  }
+
+  claim every id: AcceptId {
+    is_match(lines, id, complaint)
+      == any label in labels { is_allowed(lines, id, label, complaint.outputs) }
+  }
+
+  claim every id: AcceptId {
+    is_match(lines, id, complaint) == any label in matched { lists(allowed, label, id) }
+  }
+
+  claim every cause: Cause { covered.has(cause) == is_covered(cause, complaint, lines) }
+
+  prove every id: AcceptId {
+    is_match(lines, id, complaint)
+      == any label in labels { is_allowed(lines, id, label, complaint.outputs) }
+  } by {
+    match_is_filed(lines, filed, complaint, labels, id)
+  }
+
+  prove every label in labels {
+    every id: AcceptId {
+      allowed[label].has(id) == is_allowed(lines, id, label, complaint.outputs)
+    }
+  }
+
+  prove every id: AcceptId {
+    is_match(lines, id, complaint) == any label in matched { lists(allowed, label, id) }
+  }
+
+  prove every label in matched {
+    is_match(lines, allowed[label][0], complaint) and lines[allowed[label][0]].cause == label.0
+  }
+
+  prove every label in matched { is_covered(label.0, complaint, lines) }
+  prove every cause in covered { is_covered(cause, complaint, lines) }
+  prove every id, line in lines {
+    if is_match(lines, id, complaint) { covered.has(line.cause) }
+  }
+}
+
 proof fn match_is_filed(
   lines: [Accept],
   filed: Index,
