@@ -78,19 +78,6 @@ test "input that can't be understood exits with 2, and names the file" with scen
   })
 }
 
-test "a line that checks nothing is refused, even if the shot doesn't use its operation"
-    with scenarios {
-  with_tool(() => {
-    write_file(
-      "spare",
-      "operation Cut\ninputs in\ncreates a\nexpects in.a highlights=intact\n{common}",
-    )
-    expect run_command("fixed spare") == refused(
-      "spare:4: `Cut` never passes on, mixes, stacks or uses these channels of its input `in`"
-    )
-  })
-}
-
 test "a reader that goes away ends the tool with 141" with scenarios {
   with_tool(() => {
     process = start_command("broken table")

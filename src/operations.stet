@@ -1,6 +1,7 @@
-// The table of what each operation expects and produces.
-import ./color { Change, Channel, Expectation }
-import ./syntax { InputError, refuse }
+// Reads the table of what each operation expects and produces.
+import ./color { Change, Expectation }
+import ./syntax { refuse }
+import ./unread
 import ./vocabulary { Property }
 
 // A word in a rule, or `$name` for one that each node gives as a setting.
@@ -62,9 +63,8 @@ pub fn parse(text: Str) -> Table {
   })
 
   for name, operation in parsed.operations {
-    readable = operation.readable_channels(operation.result_channels())
-    syntax.at_line(operation.line, () => operation.check_inputs(name, readable))
-    operation.check_expectations(name, readable)
+    syntax.at_line(operation.line, () => operation.check_can_deliver(name))
+    unread.check(name, operation)
   }
 
   parsed
@@ -218,117 +218,7 @@ fn Operation.parse_value(self, word: Str, check: fn(Str) fails syntax.Invalid) -
   :setting(name)
 }
 
-fn Operation.check_inputs(self, name: Str, readable: InputChannels) {
+// An output writes a copy of its main input, and hands that input on, so it has to have one.
+fn Operation.check_can_deliver(self, name: Str) {
   if @inputs.is_empty() and @delivers() { refuse("`{name}` has no input to deliver") }
-
-  // Whatever was connected to an input that no rule reads would go unchecked.
-  for position, input in @inputs {
-    if position == 0 or has_any(readable, input.name, Channel.all) { continue }
-    if not @rules.any(rule => rule.action.has_source(input.name)) {
-      refuse("`{name}` never mixes, stacks or uses its input `{input.name}`")
-    }
-
-    if has_any(@readable_channels(Channel.all), input.name, Channel.all) {
-      refuse("`{name}` never reads its input `{input.name}` for a channel that it delivers")
-    }
-
-    refuse(
-      "`{name}` never reads its input `{input.name}`, since later lines override each one that names it"
-    )
-  }
-}
-
-// An expectation is checked only on the channels that are read.
-fn Operation.check_expectations(self, name: Str, readable: InputChannels) {
-  for rule in @rules {
-    :expects(input, _, line) = rule.action else continue
-    channels = rule.channels.possible_channels()
-    if has_any(readable, input, channels) { continue }
-    message = if has_any(@readable_channels(Channel.all), input, channels) {
-      "`{name}` never reads these channels of its input `{input}` for a channel that it delivers"
-    } else {
-      "`{name}` never passes on, mixes, stacks or uses these channels of its input `{input}`"
-    }
-
-    fail InputError { line, message }
-  }
-}
-
-fn Action.has_source(self, input: Str) -> Bool {
-  match self {
-    :combines(sources, _) => sources.any(source => source.input == input)
-    :uses(source) => source.input == input
-    :expects(_, _, _) | :produces(_) | :creates | :fades | :delivers => false
-  }
-}
-
-// Each is an input's name, and one of its channels.
-type InputChannels = Set<(Text, Channel)>
-
-fn has_any(readable: InputChannels, input: Str, channels: [Channel]) -> Bool {
-  channels.any(channel => readable.has((input, channel)))
-}
-
-// The channels of the result that may go anywhere. An operation that delivers hands on its main
-// input, so the rest of its result is thrown away.
-fn Operation.result_channels(self) -> List<Channel> {
-  Channel.all.filter(
-    channel => not @delivers() or @rules.any(rule => {
-      rule.action is :delivers and rule.channels.possible_channels().has(channel)
-    })
-  )
-}
-
-// Has every channel that some node could pass on, mix, stack or use for these channels of its
-// result, whatever its settings and whichever inputs it connects. Where there's doubt, a channel is
-// included.
-fn Operation.readable_channels(self, results: [Channel]) -> InputChannels {
-  var readable: InputChannels = Set()
-  for made in results {
-    for source in @possible_sources(made) {
-      channels: List<Channel> = if source.channels is some(value) {
-        value.possible_channels()
-      } else {
-        [made]
-      }
-
-      for channel in channels { readable.add((source.input, channel)) }
-    }
-  }
-
-  readable
-}
-
-// The sources that may be in force for a channel of the result. A line overrides earlier layers
-// only if it does so for every node, and no line overrides `uses`.
-fn Operation.possible_sources(self, made: Channel) -> List<Source> {
-  var layers = @inputs.first_items(1).map(main => Source { input: main.name, channels: none })
-  var guides = List<Source>()
-  for rule in @rules {
-    if not rule.channels.possible_channels().has(made) { continue }
-    is_certain = rule.channels is :literal(_)
-    match rule.action {
-      :combines(sources, _) => {
-        if is_certain and sources.any(source => @needs_input(source.input)) { layers.clear() }
-        layers.extend(sources)
-      }
-      :creates => if is_certain { layers.clear() }
-      :uses(source) => guides.push(source)
-      :expects(_, _, _) | :produces(_) | :fades | :delivers => {}
-    }
-  }
-
-  layers + guides
-}
-
-fn Operation.needs_input(self, name: Str) -> Bool {
-  @inputs.any(input => input.name == name and not input.is_optional)
-}
-
-// A node may give a setting any channels, whatever its default.
-fn Value.possible_channels(self) -> List<Channel> {
-  Channel.all.filter(channel => match self {
-    :literal(letters) => letters.contains(channel.name)
-    :setting(_) => true
-  })
 }
