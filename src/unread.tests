@@ -5,7 +5,7 @@ import ./tests/support/drafts {
   Bands, Custom, Word, main_alpha, mask_input, own_operation, side_input,
 }
 import ./tests/support/helpers { common, fixed }
-import ./tests/support/model
+import ./tests/support/unread_model
 
 // The refusal of an operation that begins on line 2.
 fn operation_refusal(lines: [Str]) -> Text {
@@ -98,8 +98,8 @@ fn suspects_in(custom: Custom) -> List<Suspect> {
 }
 
 fn expect_model_refusal(custom: Custom) {
-  unread =
-    suspects_in(custom).filter(suspect => not model.may_read(custom, suspect.input, suspect.bands))
+  unread = suspects_in(custom)
+    .filter(suspect => not unread_model.may_read(custom, suspect.input, suspect.bands))
   _ = operations.parse(table_of(custom)) catch e {
     blamed = unread.first_where(
       suspect => e.line == suspect.line and e.message.contains("`{suspect.input}`")
@@ -108,7 +108,7 @@ fn expect_model_refusal(custom: Custom) {
     // Whatever the rule says, no node could have read what's blamed.
     for bands in Bands.all {
       for is_masked in [true, false] {
-        expect not model.does_read(
+        expect not unread_model.does_read(
           Custom { ..custom, bands, is_masked },
           blamed.input,
           blamed.bands,
@@ -176,7 +176,7 @@ test "a table is allowed just if each input and expectation could fail some shot
   custom = own_operation(rules)
   could_all_fail = suspects_in(custom).all(suspect => Bands.all.any(bands => {
     [true, false].any(
-      is_masked => model.can_fail(
+      is_masked => unread_model.can_fail(
         Custom { ..custom, bands, is_masked },
         suspect.input,
         suspect.bands,

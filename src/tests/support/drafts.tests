@@ -113,6 +113,19 @@ pub fn Custom.lines(self) -> List<Rule> {
 
 pub fn Custom.is_output(self) -> Bool { @lines().any(rule => rule is :delivers(_)) }
 
+// What a word means at the node. The defaults are those that `table_text` writes.
+pub fn Custom.covers(self, word: Word<Bands>, band: Band) -> Bool {
+  (if word is :written(bands) { bands } else { @bands else :rgb }).has(band)
+}
+
+pub fn Custom.space_of(self, word: Word<Listed>) -> Space {
+  if word is :written(space) { space } else { @space else :srgb }
+}
+
+pub fn Custom.multiplied_of(self, word: Word<Multiplied>) -> Multiplied {
+  if word is :written(state) { state } else { @multiplied else :straight }
+}
+
 // A node. Its inputs count back from its place among the drafts, and `height` says how far down the
 // file it's written.
 pub data Draft {

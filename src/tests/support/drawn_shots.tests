@@ -3,6 +3,7 @@ import /src/report { Report }
 import ./drafts { Custom, Draft, Listed, Signoff, Space }
 import ./helpers { common, report_on }
 import ./model
+import ./unread_model
 
 // Puts a source before the nodes and an output after them. The graph's lines come in any order.
 pub fn whole_shot(first: Space, middle: [Draft], last: Space, height: u8) -> List<Draft> {
@@ -23,7 +24,7 @@ pub fn with_own_operations(middle: [(Draft, Custom?)]) -> List<Draft> {
 // A drawn operation often has lines that it never reads, which would get its table refused.
 pub fn without_refused_lines(draft: Draft) -> Draft {
   :custom(custom) = draft.tool else return draft
-  Draft { ..draft, tool: :custom(model.without_unread(custom)) }
+  Draft { ..draft, tool: :custom(unread_model.without_unread(custom)) }
 }
 
 pub fn report_on_drafts(nodes: [Draft], signoffs: [Signoff], display: [Listed] = []) -> Report {

@@ -2,8 +2,8 @@
 // each output, this carries every mistake forward in the channels that it spoils. It never reads a
 // table, so it's also a second opinion on what the common table's operations do.
 import ./drafts {
-  Band, Bands, Custom, Draft, Input, Listed, Multiplied, Rule, Signoff, Source, Space, Tool, Word,
-  input_of, lines_of, operation_name,
+  Band, Custom, Draft, Input, Listed, Multiplied, Signoff, Source, Space, Tool, input_of, lines_of,
+  operation_name,
 }
 
 type Kind = unknown | encoding | alpha | clip
@@ -76,6 +76,10 @@ fn use_of(input: Str, image: [Pixels], band: Band) -> Use {
 
 fn matte_of(input: Str, image: [Pixels]) -> Use {
   Use { ..use_of(input, image, :a), space: :linear }
+}
+
+fn wanting(used: Use, space: Space?, multiplied: Multiplied) -> Use {
+  Use { ..used, space, multiplied }
 }
 
 fn recipe(tool: Tool, band: Band, inputs: Inputs) -> Recipe {
@@ -192,6 +196,13 @@ fn Custom.recipe(self, band: Band, inputs: Inputs) -> Recipe {
   made
 }
 
+// The inputs' channels that go into, or steer, this channel of the operation's node.
+pub fn channels_read(custom: Custom, band: Band) -> List<(Text, Band)> {
+  blank = List.filled(4, new_pixels(0, :opaque))
+  made = custom.recipe(band, Inputs { main: blank, side: blank, mask: blank })
+  (made.layers + made.guides).map(used => (used.input, used.band))
+}
+
 fn Custom.uses_of(self, source: Source, made: Band, inputs: Inputs) -> List<Use> {
   if source.input == :mask and not @is_masked { return [] }
   Band.all
@@ -222,109 +233,6 @@ fn Custom.wanted_use(self, input: Input, band: Band, inputs: Inputs) -> Use {
 
 fn Custom.fades(self, band: Band) -> Bool {
   @rules.any(rule => rule is :fades(bands) and @covers(bands, band))
-}
-
-fn Custom.covers(self, word: Word<Bands>, band: Band) -> Bool {
-  (if word is :written(bands) { bands } else { @bands else :rgb }).has(band)
-}
-
-fn Custom.space_of(self, word: Word<Listed>) -> Space {
-  if word is :written(space) { space } else { @space else :srgb }
-}
-
-fn Custom.multiplied_of(self, word: Word<Multiplied>) -> Multiplied {
-  if word is :written(state) { state } else { @multiplied else :straight }
-}
-
-// Whether the operation may read any of these channels of the input, given the benefit of the
-// doubt.
-pub fn may_read(custom: Custom, input: Input, bands: Word<Bands>) -> Bool {
-  lines = custom.lines()
-  for made in Band.all {
-    if not custom.lets_out(delivered => may_cover(delivered, made)) { continue }
-    if input == :main and may_cover(bands, made) and not overrides(lines, made) { return true }
-    for position, rule in lines {
-      sources: List<Source> = match rule {
-        :uses(source, steered) if may_cover(steered, made) => [source]
-        :combines(mixed, first, more, _)
-          if may_cover(mixed, made) and not overrides(lines[position + 1..], made) => [first] + more
-        else => []
-      }
-
-      for source in sources.filter(named => named.input == input) {
-        given = Band.all.filter(
-          band => source.bands.map(word => may_cover(word, band)) else (band == made)
-        )
-        if given.any(band => may_cover(bands, band)) { return true }
-      }
-    }
-  }
-
-  false
-}
-
-// Whether a channel of the result goes anywhere. All of them do, unless the operation delivers.
-fn Custom.lets_out(self, has_channel: fn(Word<Bands>) -> Bool) -> Bool {
-  not @is_output() or @lines().any(rule => rule is :delivers(bands) and has_channel(bands))
-}
-
-fn may_cover(word: Word<Bands>, band: Band) -> Bool {
-  if word is :written(bands) { bands.has(band) } else { true }
-}
-
-// Only the mask is optional.
-fn overrides(lines: [Rule], made: Band) -> Bool {
-  lines.any(rule => match rule {
-    :creates(:written(bands)) => bands.has(made)
-    :combines(:written(bands), first, more, _) =>
-      bands.has(made) and ([first] + more).any(source => source.input != :mask)
-    else => false
-  })
-}
-
-// Leaves out the lines that a table would be refused for. They should make no difference to a node,
-// apart from an output's notes on the channels that it doesn't deliver.
-pub fn without_unread(custom: Custom) -> Custom {
-  inputs = Input.all.filter(input => input == :main or may_read(custom, input, :written(:rgba)))
-  rules = custom.rules.filter(rule => match rule {
-    :combines(_, first, more, _) => ([first] + more).all(source => inputs.has(source.input))
-    :uses(source, _) => inputs.has(source.input)
-    else => rule.subject().map(((input, bands)) => may_read(custom, input, bands)) else true
-  })
-
-  Custom { ..custom, rules }
-}
-
-// Whether the operation's node, with its own settings, does read any of these channels of the
-// input.
-pub fn does_read(custom: Custom, input: Input, bands: Word<Bands>) -> Bool {
-  blank = List.filled(4, new_pixels(0, :opaque))
-  Band.all.any(band => {
-    made = custom.recipe(band, Inputs { main: blank, side: blank, mask: blank })
-    custom.lets_out(delivered => custom.covers(delivered, band))
-      and (made.layers + made.guides).any(
-        used => used.input == input.name and custom.covers(bands, used.band)
-      )
-  })
-}
-
-// Whether the operation's node fails a shot if it wants highlights in these channels of the input,
-// and they're clipped. This goes by a whole report, and by no rule about what's read.
-pub fn can_fail(custom: Custom, input: Input, bands: Word<Bands>) -> Bool {
-  rules =
-    custom.rules.filter(rule => rule.subject() is none) + [:expects_highlights(input, bands, true)]
-  clipped: List<Rule> = [:produces_highlights(:written(:rgba), true)]
-  nodes = [
-    Draft { tool: :custom(Custom { ..custom, is_source: true, rules: clipped }) },
-    Draft { tool: :custom(Custom { ..custom, rules }) },
-    Draft { tool: :write(:linear, :straight, :rgba, false) },
-  ]
-
-  report(nodes, [], []).text.contains("highlights lost")
-}
-
-fn wanting(used: Use, space: Space?, multiplied: Multiplied) -> Use {
-  Use { ..used, space, multiplied }
 }
 
 fn mistakes_in(node: Int, spoils: Band, made: Recipe) -> List<Mistake> {
