@@ -33,9 +33,10 @@ data Pixels {
   mistakes: Set<Mistake> = Set(),
 }
 
-// An input's channel, and what the node wants of it.
+// An input's channel, and what the node wants of it. `name` is what the operation calls the input.
 data Use {
-  input: Text,
+  input: Input,
+  name: Text,
   band: Band,
   pixels: Pixels,
   space: Space? = none,
@@ -61,7 +62,7 @@ fn place(node: Int) -> Text { "n{node} (line {node})" }
 fn places(nodes: Set<Int>) -> Text { nodes.keys().sorted().map(node => place(node)).join(", ") }
 
 fn Use.remark(self, text: Str, gives: List<(Text, Int)> = []) -> Remark {
-  Remark { input: "{@input}.", band: @band, text, gives }
+  Remark { input: "{@name}.", band: @band, text, gives }
 }
 
 fn unknown(node: Int, spoils: Band, remark: Remark) -> Mistake {
@@ -70,12 +71,12 @@ fn unknown(node: Int, spoils: Band, remark: Remark) -> Mistake {
 
 fn unlisted(space: Space) -> Text { "{space}, which isn't one of the table's encodings" }
 
-fn use_of(input: Str, image: [Pixels], band: Band) -> Use {
-  Use { input, band, pixels: image[Int(band)] }
+fn Inputs.use_of(self, input: Input, name: Str, band: Band) -> Use {
+  Use { input, name, band, pixels: [@main, @side, @mask][Int(input)][Int(band)] }
 }
 
-fn matte_of(input: Str, image: [Pixels]) -> Use {
-  Use { ..use_of(input, image, :a), space: :linear }
+fn Inputs.matte_of(self, input: Input, name: Str) -> Use {
+  Use { ..@use_of(input, name, :a), space: :linear }
 }
 
 fn wanting(used: Use, space: Space?, multiplied: Multiplied) -> Use {
@@ -84,12 +85,12 @@ fn wanting(used: Use, space: Space?, multiplied: Multiplied) -> Use {
 
 fn recipe(tool: Tool, band: Band, inputs: Inputs) -> Recipe {
   is_color = band != :a
-  same = use_of("in", inputs.main, band)
-  colors = Band.all[..3].map(color => use_of("in", inputs.main, color))
-  own_alpha = matte_of("in", inputs.main)
-  under = use_of("B", inputs.main, band)
-  top = use_of("A", inputs.side, band)
-  mask: List<Use> = [matte_of("mask", inputs.mask)]
+  same = inputs.use_of(:main, "in", band)
+  colors = Band.all[..3].map(color => inputs.use_of(:main, "in", color))
+  own_alpha = inputs.matte_of(:main, "in")
+  under = inputs.use_of(:main, "B", band)
+  top = inputs.use_of(:side, "A", band)
+  mask: List<Use> = [inputs.matte_of(:mask, "mask")]
   match tool {
     :source(space, multiplied, clips) => if is_color {
       Recipe { layers: [], space, multiplied, clips }
@@ -141,13 +142,13 @@ fn recipe(tool: Tool, band: Band, inputs: Inputs) -> Recipe {
       layers: [wanting(under, none, :straight)],
       multiplied: :straight,
     }
-    :copy_alpha(from) => Recipe { layers: [use_of("A", inputs.side, from)] }
+    :copy_alpha(from) => Recipe { layers: [inputs.use_of(:side, "A", from)] }
     :shuffle(red, green, blue) if is_color => Recipe {
-      layers: [use_of("in", inputs.main, [red, green, blue][Int(band)])],
+      layers: [inputs.use_of(:main, "in", [red, green, blue][Int(band)])],
     }
     :over(is_masked) => {
       var guides = List<Use>()
-      if is_color { guides.push(matte_of("A", inputs.side)) }
+      if is_color { guides.push(inputs.matte_of(:side, "A")) }
       if is_masked { guides.append(mask) }
       Recipe {
         layers: [wanting(under, :linear, :premultiplied), wanting(top, :linear, :premultiplied)],
@@ -197,8 +198,8 @@ fn Custom.recipe(self, band: Band, inputs: Inputs) -> Recipe {
 }
 
 // The inputs' channels that go into, or steer, this channel of the operation's node.
-pub fn channels_read(custom: Custom, band: Band) -> List<(Text, Band)> {
-  blank = List.filled(4, new_pixels(0, :opaque))
+pub fn channels_read(custom: Custom, band: Band) -> List<(Input, Band)> {
+  blank = List.filled(4, blank_pixels(0))
   made = custom.recipe(band, Inputs { main: blank, side: blank, mask: blank })
   (made.layers + made.guides).map(used => (used.input, used.band))
 }
@@ -211,7 +212,7 @@ fn Custom.uses_of(self, source: Source, made: Band, inputs: Inputs) -> List<Use>
 }
 
 fn Custom.wanted_use(self, input: Input, band: Band, inputs: Inputs) -> Use {
-  var used = use_of(input.name, [inputs.main, inputs.side, inputs.mask][Int(input)], band)
+  var used = inputs.use_of(input, input.name, band)
   if input == :main and @fades(:a) and not @fades(band) { used.multiplied = :straight }
   for rule in @lines() {
     match rule {
@@ -327,14 +328,14 @@ fn mistakes_in(node: Int, spoils: Band, made: Recipe) -> List<Mistake> {
   mistakes
 }
 
-fn new_pixels(node: Int, multiplied: Multiplied) -> Pixels {
-  Pixels { space: :unknown, space_since: node, multiplied, multiplied_since: node }
+fn blank_pixels(node: Int) -> Pixels {
+  Pixels { space: :unknown, space_since: node, multiplied: :opaque, multiplied_since: node }
 }
 
 fn missing(node: Int, band: Band) -> Pixels {
   text = "is missing, since a disabled source has no input to pass through"
   mistake = unknown(node, band, Remark { input: "", band, text })
-  Pixels { ..new_pixels(node, :opaque), mistakes: Set.of([mistake]) }
+  Pixels { ..blank_pixels(node), mistakes: Set.of([mistake]) }
 }
 
 // Whether a color still has the alpha that came with its own layers.
@@ -344,67 +345,75 @@ fn has_own_alpha(color: Recipe, matte: Recipe) -> Bool {
   not matte.fades and not given.is_empty() and own.has_all(given)
 }
 
-// `matte` is the same node's recipe for channel a.
+// A mask steers a stack, or its alpha, without being one of its layers.
+fn is_masked(made: Recipe, matte: Recipe) -> Bool {
+  layered = made.layers.map(layer => layer.input)
+  (made.guides + matte.guides).any(guide => not layered.has(guide.input))
+}
+
+// The layer whose alpha state the result starts from. Any opaque layer makes a stack opaque, but
+// only the main input's does if it's masked. Otherwise light gets through if any layer lets it.
+fn deciding_layer(made: Recipe, matte: Recipe) -> Use? {
+  opaque_layers = made.layers.filter(layer => layer.pixels.multiplied == :opaque)
+  if made.is_stack {
+    solid = opaque_layers.first_where(layer => layer.input == :main or not is_masked(made, matte))
+    if solid is some(layer) { return layer }
+  }
+
+  made.layers.first_where(layer => layer.pixels.multiplied != :opaque) else opaque_layers.first()
+}
+
+// The result's alpha state, and the node where that began.
+fn multiplied_after(node: Int, band: Band, made: Recipe, matte: Recipe) -> (Multiplied, Int) {
+  // Channel a counts as premultiplied.
+  produced = if band == :a { some(Multiplied.premultiplied) } else { made.multiplied }
+  layer = deciding_layer(made, matte) else return (produced else :straight, node)
+  (state, since) = (layer.pixels.multiplied, layer.pixels.multiplied_since)
+  if state == :opaque {
+    // New alpha ends opacity, whatever the operation keeps.
+    if not has_own_alpha(made, matte) { return (produced else :straight, node) }
+
+    // Channel a is opaque only if it's a missing image's, and every operation keeps that.
+    if made.keeps_opaque or band == :a { return (state, since) }
+  }
+
+  if produced is some(other) and other != state { (other, node) } else { (state, since) }
+}
+
+// The result's encoding, and the node where that began.
+fn space_after(node: Int, made: Recipe) -> (Space, Int) {
+  first = made.layers.first() else return (made.space else :unknown, node)
+  if made.space is some(other) and other != first.pixels.space { return (other, node) }
+  (first.pixels.space, first.pixels.space_since)
+}
+
+// Every layer's clips last. The node adds its own if it clips, or if it converts for display.
+fn clips_after(node: Int, made: Recipe, display: [Listed]) -> Set<Int> {
+  is_entering_display = made.layers.first() is some(first)
+    and display.any(shown => made.space == shown)
+    and display.all(shown => first.pixels.space != shown)
+  var clips = Set<Int>()
+  for layer in made.layers { clips.add_all(layer.pixels.clips) }
+  if made.clips or is_entering_display { clips.add(node) }
+  clips
+}
+
+// Makes one channel of a node. `matte` is the same node's recipe for channel a.
 fn cook(node: Int, band: Band, made: Recipe, matte: Recipe, display: [Listed]) -> Pixels {
-  var pixels = made.layers.first()?.pixels else new_pixels(node, :straight)
-  is_masked = not Set.of(made.layers.map(layer => layer.input))
-    .has_all(Set.of((made.guides + matte.guides).map(guide => guide.input)))
-  is_stack = made.is_stack and not is_masked
-  for layer in made.layers {
-    is_opaque = pixels.multiplied == :opaque
-    if is_opaque != (layer.pixels.multiplied == :opaque) and is_opaque != is_stack {
-      pixels.multiplied = layer.pixels.multiplied
-      pixels.multiplied_since = layer.pixels.multiplied_since
-    }
+  (space, space_since) = space_after(node, made)
+  (multiplied, multiplied_since) = multiplied_after(node, band, made, matte)
+  clips = clips_after(node, made, display)
 
-    pixels.clips.add_all(layer.pixels.clips)
+  // It carries the mistakes of all that it reads, and the node's own.
+  var mistakes = Set<Mistake>()
+  for used in made.layers + made.guides { mistakes.add_all(used.pixels.mistakes) }
+  if not space.is_listed() and space_since == node {
+    text = if space == :unknown { "has no stated encoding" } else { "is {unlisted(space)}" }
+    mistakes.add(unknown(node, band, Remark { input: "", band, text }))
   }
 
-  // A masked stack is like a mix, unless it's laid on a main input that's opaque.
-  for _, layer in reverse made.layers {
-    is_main = layer.input is "B" | "main"
-    if made.is_stack and is_masked and is_main and layer.pixels.multiplied == :opaque {
-      pixels.multiplied = :opaque
-      pixels.multiplied_since = layer.pixels.multiplied_since
-    }
-  }
-
-  if pixels.multiplied == :opaque and not has_own_alpha(made, matte) {
-    pixels.multiplied = :straight
-    pixels.multiplied_since = node
-  }
-
-  if made.space is some(space) and space != pixels.space {
-    is_entering =
-      display.any(shown => shown == space) and display.all(shown => shown != pixels.space)
-    if is_entering and not made.layers.is_empty() { pixels.clips.add(node) }
-    pixels.space = space
-    pixels.space_since = node
-  }
-
-  multiplied = if band == :a { some(Multiplied.premultiplied) } else { made.multiplied }
-
-  // Channel a is opaque here only if it comes from a missing image's.
-  is_kept = (made.keeps_opaque or band == :a) and pixels.multiplied == :opaque
-  if multiplied is some(state) and state != pixels.multiplied and not is_kept {
-    pixels.multiplied = state
-    pixels.multiplied_since = node
-  }
-
-  if made.clips { pixels.clips.add(node) }
-  if not pixels.space.is_listed() and pixels.space_since == node {
-    text = if pixels.space == :unknown {
-      "has no stated encoding"
-    } else {
-      "is {unlisted(pixels.space)}"
-    }
-
-    pixels.mistakes.add(unknown(node, band, Remark { input: "", band, text }))
-  }
-
-  for used in made.layers + made.guides { pixels.mistakes.add_all(used.pixels.mistakes) }
-  pixels.mistakes.extend(mistakes_in(node, band, made))
-  pixels
+  mistakes.extend(mistakes_in(node, band, made))
+  Pixels { space, space_since, multiplied, multiplied_since, clips, mistakes }
 }
 
 // Returns every mistake, in the order they were made, with the outputs that it ends up in.
@@ -413,7 +422,7 @@ fn all_mistakes(drafts: [Draft], display: [Listed]) -> Map<Mistake, Set<Int>> {
   var images = List<List<Pixels>>(), outputs = Map<Mistake, Set<Int>>()
   for position, draft in drafts {
     node = lines[position]
-    blank = List.filled(4, new_pixels(node, :opaque))
+    blank = List.filled(4, blank_pixels(node))
     inputs = Inputs {
       main: images.get(input_of(position, draft.main)) else blank,
       side: images.get(input_of(position, draft.side)) else blank,

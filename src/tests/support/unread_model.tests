@@ -69,7 +69,7 @@ pub fn does_read(custom: Custom, input: Input, bands: Word<Bands>) -> Bool {
   Band.all.any(made => {
     lets_out(custom, delivered => custom.covers(delivered, made))
       and model.channels_read(custom, made)
-        .any(((name, band)) => name == input.name and custom.covers(bands, band))
+        .any(((from, band)) => from == input and custom.covers(bands, band))
   })
 }
 
