@@ -29,8 +29,8 @@ None.
 ### States
 - A new channel is unknown, straight and intact, apart from what its operation produces.
 - After a mismatch, a node still produces what the table says.
-- Combined layers are of unknown encoding if the first one is. They take the alpha state of the
-  first that decides their opacity.
+- Combined layers take the alpha state of the first opaque one that covers the rest, or else of the
+  first that isn't opaque.
 - A state's beginning doesn't move when a node produces the state that the channel already has, or
   copies it from another channel. So after `Shuffle r=a`, the report names the source.
 - Channel `a` meets any `alpha` expectation. If it's copied into color, it counts as premultiplied,
@@ -56,16 +56,15 @@ None.
   order. Nodes are listed in the order of the graph's lines.
 - A conversion counts as repeated if its input isn't what it expects, and is already what it
   produces.
+- A channel of unknown encoding causes no mismatch of encodings further on.
 - Expecting or producing an encoding that the table doesn't list is reported as an unknown encoding
   at that node, unless the channel arrives with that same name.
-- An unknown encoding that reaches no delivered output is a note, which doesn't fail the check.
 - Each count in the last line has commas between its thousands, as in `3,400 accepted`.
 
 ### Accept lines
 - A line whose first word is `accept` is an accept line, unless its second word is `=`.
 - An accept line may repeat an `at` or a `for`, but not its state or its `since`, even unchanged.
-- A reason starts after the first word `because`. Like the rest of a line, it can't have a `#`
-  inside a word.
+- A reason starts after the first word `because`.
 - A line that matches a problem isn't stale, even if that problem is only partly covered. One whose
   `for` list names only disabled outputs allows none, so it's stale.
 - Layers that aren't covered are compared, with each other and with the first, within each channel
