@@ -94,8 +94,10 @@ proof fn lookup_finds_matches(
     is_match(lines, allowed[label][0], complaint) and lines[allowed[label][0]].cause == label.0
   }
 
-  prove every label in matched { is_covered(label.0, complaint, lines) }
+  // So each cause that's counted as covered has a line that matches.
   prove every cause in covered { is_covered(cause, complaint, lines) }
+
+  // And no line that matches is overlooked.
   prove every id, line in lines {
     if is_match(lines, id, complaint) { covered.has(line.cause) }
   }
